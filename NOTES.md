@@ -1,0 +1,21 @@
+# Notes
+
+## Open questions
+- **How much padding should a record have?** The spec doesn't say. The sender chooses how many
+  packets there are, and the least number of them that are spare. The transform needs a power of
+  two, so rounding up can add more. All of it is used to solve for losses.
+- **What is "an indication of their quality"?** Here it's exact or estimate, and an estimate comes
+  with its root-mean-square error, in the samples' own units.
+- **What if a packet is damaged, or belongs to another record?** The spec only speaks of loss,
+  order and duplicates. A damaged packet counts as lost. A mix of records is refused, since picking
+  one would let the order of arrival decide.
+
+## Rules that must always hold
+1. When every packet arrives, I get my samples back exactly.
+2. The order in which packets arrive, and how often each does, never changes what I get.
+3. A record is never called exact unless the packets that arrived determine it, and then it's the
+   record that was sent.
+4. A loss that the padding can make up for costs me nothing.
+5. A larger loss gives me the least-squares estimate. Its error is spread over the whole record,
+   grows with each loss, and is as large as I'm told.
+6. No bytes that arrive can crash my receiver.
