@@ -61,6 +61,33 @@ pub fn Layout.column_start(self, column: Size) -> Size {
   column * (@data_row_count() - 1) + min(column, @last_row_size())
 }
 
+// Where a block of a data row starts, in a list of just the data rows.
+pub fn Layout.block_start(self, data_row: Size, block: Size) -> Size {
+  data_row * @row_size + block * @block_size()
+}
+
+// Calls `visit` with each data row of each block, and the column starts of the samples that are
+// there. It goes a block at a time, which only touches one short stretch of the record.
+pub inline fn Layout.each_run(self, visit: fn(Size, Size, [u32])) {
+  block_size = @block_size()
+  row_count = @data_row_count()
+  if row_count == 0 { return }
+
+  var starts = [u32(0); max_block_size]
+  for block in 0..@block_count() {
+    first_column = block * block_size
+    for i in 0..block_size { starts[i] = u32(@column_start(first_column + i)) }
+    last_size = (@last_row_size() - first_column).clamp(0, block_size)
+    for data_row in 0..row_count {
+      visit(
+        data_row,
+        block,
+        starts[..if data_row + 1 < row_count { block_size } else { last_size }],
+      )
+    }
+  }
+}
+
 // The rows that are padding.
 pub fn Layout.padding_rows(self) -> List<u8> { @ranked_rows()[..@packet_count - @data_row_count()] }
 

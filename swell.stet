@@ -1,3 +1,63 @@
 // Spreads a record of readings across packets, so that a loss adds noise and never leaves a hole.
 
 pub module
+
+import ./encoder
+import ./layout { Layout }
+import ./packet
+
+pub data Options {
+  // How many packets to make: a power of two, up to 256.
+  packets: Int = 64,
+
+  // At least this many packets' worth of the record is padding. None means a quarter of them.
+  spare: Int? = none,
+
+  // Yours to choose, such as a sequence number. Every packet carries it.
+  record_id: u32 = 0,
+}
+
+pub type EncodeError = bad_packet_count | bad_spare | too_many_samples
+
+EncodeError is Shown {
+  fn text(self) -> Text {
+    match self {
+      :bad_packet_count => "the number of packets has to be a power of two from 1 to 256"
+      :bad_spare => "the number of spare packets has to be from 0 to one less than all of them"
+      :too_many_samples => "the record would have more than 16,777,216 values with its padding"
+    }
+  }
+}
+
+// What `encode` will make of a record, which only depends on its length.
+pub data Plan {
+  // How many packets' worth is padding. No more than this many can be lost from an exact record.
+  spare: Int,
+
+  // The record stays exact if this many packets are lost, whichever they are.
+  guaranteed_losses: Int,
+
+  // No packet has more bytes than this, even if the samples use all 32 bits.
+  max_packet_size: Int,
+}
+
+pub fn plan(sample_count: Size, options: Options = Options {}) -> Plan fails EncodeError {
+  shape = layout_for(sample_count, options)
+  Plan {
+    spare: shape.packet_count - shape.data_row_count(),
+    guaranteed_losses: shape.guaranteed_losses(),
+    max_packet_size: packet.max_size(shape),
+  }
+}
+
+// Returns the record's packets, in the order that they're best sent.
+pub fn encode(samples: [i32], options: Options = Options {}) -> List<List<u8>> fails EncodeError {
+  encoder.encode(samples, layout_for(samples.size, options), options.record_id)
+}
+
+fn layout_for(sample_count: Size, options: Options) -> Layout fails EncodeError {
+  packet_count = layout.PacketCount.of(options.packets) else fail :bad_packet_count
+  spare = options.spare else (packet_count / 4)
+  if spare < 0 or spare >= packet_count { fail :bad_spare }
+  layout.plan(sample_count, packet_count, spare) else fail :too_many_samples
+}

@@ -1,0 +1,65 @@
+// The spec's steps, done literally and slowly: one padded list, one Hadamard matrix, and dealing by
+// position. Only the format's arbitrary choices, the layout and its two lists of rows, are shared
+// with the real code.
+
+import crc
+import random
+import splitmix
+import ./layout { Layout }
+
+pub data Model {
+  mean: Int,
+  places: List<Int>,  // Where each sample is in the padded list.
+  signs: List<Int>,   // What each sample is multiplied by.
+  centered: List<Int>,
+  dealt: List<List<Int>>,  // Which coefficients each packet has.
+}
+
+pub fn Model.new(samples: [i32], layout: Layout, record_id: u32) -> Model {
+  var bytes = List<u8>()
+  for sample in samples { bytes.put_le32(u32.wrap(sample)) }
+  var state = (u64(record_id) << 32) + u64(crc.crc32c(0, bytes)), words = List<u64>()
+  for _ in 0..264 * layout.row_size.ceil_div(64) { words.push(splitmix.next(edit state)) }
+
+  var places = List<Int>(), signs = List<Int>()
+  data_rows = layout.data_rows()
+  for column in 0..layout.row_size {
+    for i, row in data_rows {
+      if i * layout.row_size + column >= samples.size { continue }
+      places.push(Int(row) * layout.row_size + column)
+      signs.push(1 - 2 * random_bit(words, 8 + Int(row), column))
+    }
+  }
+
+  dealt = layout.sending_order().map(row => List.filled_by(layout.row_size, column => {
+    var twist = 0
+    for bit in 0..8 { twist += random_bit(words, bit, column) << bit }
+    (Int(row) ^ (twist % layout.packet_count)) * layout.row_size + column
+  }))
+
+  mean = samples.sum(sample => Int(sample)).floor_div(max(samples.size, 1))
+  Model { mean, places, signs, centered: samples.map(sample => Int(sample) - mean), dealt }
+}
+
+fn random_bit(words: [u64], index: Int, column: Int) -> Int {
+  Int((words[264 * (column / 64) + index] >> (column % 64)) & 1)
+}
+
+// What each centered sample is multiplied by, to make this coefficient.
+pub fn Model.equation(self, coefficient: Int) -> List<Int> {
+  List.filled_by(@places.size, i => {
+    if (@places[i] & coefficient).count_ones() % 2 == 0 { @signs[i] } else { -@signs[i] }
+  })
+}
+
+pub fn Model.coefficient(self, coefficient: Int) -> Int {
+  var total = 0
+  for i, factor in @equation(coefficient) { total += factor * @centered[i] }
+  total
+}
+
+// Samples of up to this many bits.
+pub fn noise(size: Size, bits: Int, seed: Int) -> List<i32> {
+  var rng = random.new(seed)
+  List.filled_by(size, _ => i32(rng.below(1 << bits) - (1 << (bits - 1))))
+}
