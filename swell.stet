@@ -2,7 +2,9 @@
 
 pub module
 
+import ./arrivals
 import ./encoder
+import ./exact
 import ./layout { Layout }
 import ./packet
 
@@ -53,6 +55,33 @@ pub fn plan(sample_count: Size, options: Options = Options {}) -> Plan fails Enc
 // Returns the record's packets, in the order that they're best sent.
 pub fn encode(samples: [i32], options: Options = Options {}) -> List<List<u8>> fails EncodeError {
   encoder.encode(samples, layout_for(samples.size, options), options.record_id)
+}
+
+pub type Damage = packet.Damage
+pub type DecodeError = arrivals.DecodeError
+
+pub data PacketInfo { record_id: u32, number: Int, packet_count: Int, sample_count: Int }
+
+// Reads a packet's label, so that a receiver can sort packets by record and knows how many to
+// expect. It fails for exactly the packets that `decode` counts as lost.
+pub fn inspect(bytes: [u8]) -> PacketInfo fails Damage {
+  parsed = packet.parse(bytes)
+  shape = parsed.header.layout
+  PacketInfo {
+    record_id: parsed.header.record_id,
+    number: parsed.number,
+    packet_count: shape.packet_count,
+    sample_count: shape.sample_count,
+  }
+}
+
+pub type Decoded = exact(List<i32>) | incomplete
+
+// Rebuilds a record from whichever of its packets arrived, in any order and with any duplicates. A
+// damaged packet counts as lost.
+pub fn decode(packets: [List<u8>]) -> Decoded fails DecodeError {
+  arrived = arrivals.collect(packets.filter_map(bytes => packet.parse(bytes) catch _ { none }))
+  if arrived.lost_rows().is_empty() { :exact(exact.recover(arrived)) } else { :incomplete }
 }
 
 fn layout_for(sample_count: Size, options: Options) -> Layout fails EncodeError {

@@ -1,0 +1,51 @@
+// Undoes the encoder's steps in integers, for a record that the packets determine.
+
+import ./arrivals { Arrivals, DecodeError }
+import ./hadamard
+import ./packet { Header }
+import ./signs { Signs }
+import ./summary
+
+pub fn recover(arrived: Arrivals) -> List<i32> fails DecodeError {
+  layout = arrived.header.layout
+  signs = Signs(arrived.header)
+  data_rows = layout.data_rows()
+  width = layout.block_size()
+  var rows = List.filled(data_rows.size * layout.row_size, 0)
+  arrived.each_tile((block, edit tile) => {
+    hadamard.transform(edit tile, width)
+    for data_row, row in data_rows {
+      edit run = rows[layout.block_start(data_row, block)..][..width]
+      run.copy_from(tile[Int(row) * width..][..width])
+      hadamard.flip_signs(edit run, signs.for_dealing(row, block))
+    }
+  })
+
+  samples = samples_of(rows, arrived.header)
+  if summary.fingerprint(samples) != arrived.header.fingerprint { fail :inconsistent }
+  samples
+}
+
+// A real record's values divide exactly, and fit in 32 bits. Whatever forged packets give instead
+// is caught by the fingerprint, so it isn't tested for each sample.
+fn samples_of(take transformed_rows: List<Int>, header: Header) -> List<i32> {
+  layout = header.layout
+  var rows = transformed_rows
+  for start in 0..rows.size by layout.row_size {
+    hadamard.transform(edit rows[start..start + layout.row_size])
+  }
+
+  signs = Signs(header)
+  data_rows = layout.data_rows()
+  scale_bits = u64(layout.padded_size()).trailing_zeros()
+  var samples = List.filled(layout.sample_count, i32(0))
+  layout.each_run((data_row, block, starts) => {
+    edit run = rows[layout.block_start(data_row, block)..][..starts.size]
+    hadamard.flip_signs(edit run, signs.for_samples(data_rows[data_row], block))
+    for i, start in starts {
+      samples[Int(start) + data_row] = i32.wrap(run[i] >> scale_bits) +% header.mean
+    }
+  })
+
+  samples
+}
