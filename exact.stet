@@ -1,18 +1,20 @@
 // Undoes the encoder's steps in integers, for a record that the packets determine.
 
 import ./arrivals { Arrivals, DecodeError }
+import ./equations { Solver }
 import ./hadamard
 import ./packet { Header }
 import ./signs { Signs }
 import ./summary
 
-pub fn recover(arrived: Arrivals) -> List<i32> fails DecodeError {
+pub fn recover(arrived: Arrivals, solver: Solver) -> List<i32> fails DecodeError {
   layout = arrived.header.layout
   signs = Signs(arrived.header)
   data_rows = layout.data_rows()
   width = layout.block_size()
   var rows = List.filled(data_rows.size * layout.row_size, 0)
   arrived.each_tile((block, edit tile) => {
+    solver.fill_lost_rows(edit tile, width)
     hadamard.transform(edit tile, width)
     for data_row, row in data_rows {
       edit run = rows[layout.block_start(data_row, block)..][..width]

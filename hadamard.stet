@@ -10,7 +10,7 @@ pub fn is_negative(row: u8, column: u8) -> Bool { (row & column).count_ones() % 
 // Treats the values as a table whose rows have `width` items, and transforms each of its columns.
 // With a width of 1, that's the transform of the whole list.
 //
-// The arithmetic is modulo 2^64. A real record's sums need at most 57 bits, so only forged packets
+// The arithmetic is modulo 2^64. A real record's sums need at most 61 bits, so only forged packets
 // can make it wrap.
 pub simd fn transform(edit values: [Int], width: Size = 1) {
   butterflies(edit values, width, (a, b) => (a +% b, a -% b))

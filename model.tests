@@ -3,6 +3,7 @@
 // with the real code.
 
 import crc
+import math
 import random
 import splitmix
 import ./layout { Layout }
@@ -56,6 +57,24 @@ pub fn Model.coefficient(self, coefficient: Int) -> Int {
   var total = 0
   for i, factor in @equation(coefficient) { total += factor * @centered[i] }
   total
+}
+
+// Returns an orthonormal basis for the equations in these packets. They determine the record if it
+// has a vector for each sample.
+pub fn Model.basis(self, numbers: [Int]) -> List<List<F64>> {
+  var basis = List<List<F64>>()
+  for coefficient in numbers.flat_map(number => @dealt[number]) {
+    var vector = @equation(coefficient).map(factor => F64(factor))
+    for earlier in basis {
+      overlap = math.dot(vector, earlier)
+      for i in 0..vector.size { vector[i] -= overlap * earlier[i] }
+    }
+
+    length = math.dot(vector, vector).sqrt()
+    if length > 1e-6 { basis.push(vector.map(item => item / length)) }
+  }
+
+  basis
 }
 
 // Samples of up to this many bits.

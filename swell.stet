@@ -4,6 +4,7 @@ pub module
 
 import ./arrivals
 import ./encoder
+import ./equations { Equations }
 import ./exact
 import ./layout { Layout }
 import ./packet
@@ -81,7 +82,8 @@ pub type Decoded = exact(List<i32>) | incomplete
 // damaged packet counts as lost.
 pub fn decode(packets: [List<u8>]) -> Decoded fails DecodeError {
   arrived = arrivals.collect(packets.filter_map(bytes => packet.parse(bytes) catch _ { none }))
-  if arrived.lost_rows().is_empty() { :exact(exact.recover(arrived)) } else { :incomplete }
+  known = Equations(arrived.lost_rows(), arrived.header.layout.padding_rows())
+  if known.is_determined() { :exact(exact.recover(arrived, known.solver())) } else { :incomplete }
 }
 
 fn layout_for(sample_count: Size, options: Options) -> Layout fails EncodeError {

@@ -1,3 +1,4 @@
+import random
 import ./blocks
 import ./model { Model, noise }
 
@@ -112,4 +113,85 @@ test "a packet that's wrong despite its checksum never makes an exact record" {
   expect decode([wrong] + packets[1..]) fails :inconsistent
   expect decode([wrong] + packets) fails :inconsistent
   expect decode(packets + [wrong]) fails :inconsistent
+}
+
+fn pick(packets: [List<u8>], numbers: [Int]) -> List<List<u8>> { numbers.map(i => packets[i]) }
+
+fn shuffled_numbers(count: Size, seed: Int) -> List<Int> {
+  var rng = random.new(seed), numbers = List.filled_by(count, i => i)
+  rng.shuffle(edit numbers)
+  numbers
+}
+
+fn expect_as_modeled(samples: [i32], options: Options, numbers: [Int]) {
+  expected = Model(samples, layout_for(samples.size, options), options.record_id)
+  basis = expected.basis(numbers)
+  match decode(pick(encode(samples, options), numbers)) {
+    :exact(decoded) => expect basis.size == samples.size and decoded == samples
+    :incomplete => expect basis.size < samples.size
+  }
+}
+
+// These lengths leave from 0 to 8 rows of padding, and last rows that are full and partly full.
+test "every loss from eight packets is decoded as the model says" {
+  size = each(0, 1, 2, 3, 4, 5, 6, 7, 8, 9, 13, 18)
+  for mask in 1..256 {
+    numbers = [0, 1, 2, 3, 4, 5, 6, 7].filter(i => (mask >> i) & 1 == 1)
+    expect_as_modeled(noise(size, 32, mask), Options { packets: 8, spare: 0 }, numbers)
+  }
+}
+
+test "other losses are decoded as the model says" (seed: u32) {
+  var rng = random.new(seed)
+  packets = 2 << rng.below(6)
+  options = Options { packets, spare: rng.below(packets / 2), record_id: seed }
+  samples = noise(rng.below(80), 1 + rng.below(32), seed)
+
+  // Half of the losses are near the most that the padding could make up for.
+  needed = packets - plan(samples.size, options).spare
+  kept = if rng.chance(0.5) { needed + rng.below(3) } else { rng.below(packets) }
+  expect_as_modeled(samples, options, shuffled_numbers(packets, seed).first_items(max(kept, 1)))
+}
+
+test "any loss within the guarantee is solved" {
+  // Every pattern of loss from 16 packets is tried, against each amount of padding that first
+  // guarantees more.
+  (spare, guaranteed) = each((1, 1), (5, 3), (11, 7), (15, 15))
+  shape = layout_for(16 - spare, Options { packets: 16, spare })
+  expect shape.guaranteed_losses() == guaranteed
+
+  padding_rows = shape.padding_rows()
+  all_rows = shape.sending_order()
+  for mask in 0..1 << 16 {
+    if mask.count_ones() != guaranteed { continue }
+    expect Equations(all_rows.filter(row => (mask >> row) & 1 == 1), padding_rows).is_determined()
+  }
+}
+
+// Eight is well past the guarantee of three. Elimination in fractions finds the same four bursts
+// whose equations are dependent.
+test "most bursts of eight losses are solved by 16 spare packets" {
+  samples = noise(3072, 32, 1)
+  packets = encode(samples)
+  for start in 0..=56 {
+    decoded = decode(packets[..start] + packets[start + 8..])
+    expect if start is 5 | 31 | 32 | 47 {
+      decoded is :incomplete
+    } else {
+      decoded == :exact(samples)
+    }
+  }
+}
+
+test "a hundred losses are solved, in a record of several blocks" {
+  samples = noise(16_300, 32, 1)
+  packets = encode(samples, Options { packets: 256, spare: 128 })
+  expect decode(pick(packets, shuffled_numbers(256, 1)[100..])) == :exact(samples)
+}
+
+test "a damaged packet counts as lost" {
+  samples = noise(100, 12, 1)
+  var packets = encode(samples, Options { packets: 8 })
+  packets[2][33] ^= 4
+  expect decode(packets) == :exact(samples)
 }
