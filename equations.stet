@@ -39,6 +39,11 @@ pub fn Equations.rank(self) -> Size { @steps.size }
 
 pub fn Equations.is_determined(self) -> Bool { @rank() == @lost_rows.size }
 
+// Whether the equations fix the value of this row of the record, even if they don't fix them all.
+pub fn Equations.determines(self, row: u8) -> Bool {
+  @eliminate(row)[@rank()..].all(item => item == 0)
+}
+
 // Subtracts the steps so far from a row's equation. The first `rank()` items are the multiples that
 // were subtracted, and the others are what remains.
 fn Equations.eliminate(self, row: u8) -> List<Residue> {

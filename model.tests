@@ -77,6 +77,23 @@ pub fn Model.basis(self, numbers: [Int]) -> List<List<F64>> {
   basis
 }
 
+// The least-squares estimate is the part of the record that lies along the equations that arrived.
+pub fn Model.estimate(self, basis: [List<F64>]) -> List<F64> {
+  record = @centered.map(value => F64(value))
+  var estimate = List.filled(record.size, F64(@mean))
+  for direction in basis {
+    overlap = math.dot(record, direction)
+    for i in 0..record.size { estimate[i] += overlap * direction[i] }
+  }
+
+  estimate
+}
+
+pub fn rms_difference(samples: [i32], others: [F64]) -> F64 {
+  differences = List.filled_by(samples.size, i => F64(samples[i]) - others[i])
+  (math.dot(differences, differences) / F64(samples.size)).sqrt()
+}
+
 // Samples of up to this many bits.
 pub fn noise(size: Size, bits: Int, seed: Int) -> List<i32> {
   var rng = random.new(seed)

@@ -5,6 +5,7 @@ pub module
 import ./arrivals
 import ./encoder
 import ./equations { Equations }
+import ./estimate
 import ./exact
 import ./layout { Layout }
 import ./packet
@@ -76,14 +77,21 @@ pub fn inspect(bytes: [u8]) -> PacketInfo fails Damage {
   }
 }
 
-pub type Decoded = exact(List<i32>) | incomplete
+pub type Estimate = estimate.Estimate
+
+// A record is only exact if the packets that arrived leave no other possibility.
+pub type Decoded = exact(List<i32>) | estimate(Estimate)
 
 // Rebuilds a record from whichever of its packets arrived, in any order and with any duplicates. A
 // damaged packet counts as lost.
 pub fn decode(packets: [List<u8>]) -> Decoded fails DecodeError {
   arrived = arrivals.collect(packets.filter_map(bytes => packet.parse(bytes) catch _ { none }))
   known = Equations(arrived.lost_rows(), arrived.header.layout.padding_rows())
-  if known.is_determined() { :exact(exact.recover(arrived, known.solver())) } else { :incomplete }
+  if known.is_determined() {
+    :exact(exact.recover(arrived, known.solver()))
+  } else {
+    :estimate(estimate.recover(arrived, known))
+  }
 }
 
 fn layout_for(sample_count: Size, options: Options) -> Layout fails EncodeError {

@@ -1,6 +1,6 @@
 import random
 import ./blocks
-import ./model { Model, noise }
+import ./model { Model, noise, rms_difference }
 
 fn coefficients_in(bytes: [u8]) -> List<Int> {
   parsed = packet.parse(bytes)
@@ -128,7 +128,23 @@ fn expect_as_modeled(samples: [i32], options: Options, numbers: [Int]) {
   basis = expected.basis(numbers)
   match decode(pick(encode(samples, options), numbers)) {
     :exact(decoded) => expect basis.size == samples.size and decoded == samples
-    :incomplete => expect basis.size < samples.size
+    :estimate(found) => {
+      expect basis.size < samples.size
+      expect found.samples.size == samples.size
+      expect found.packets_lost == options.packets - numbers.size
+
+      ideal = expected.estimate(basis)
+      for i, sample in found.samples {
+        expect (F64(sample) - ideal[i].clamp(-2_147_483_648.0, 2_147_483_647.0)).abs() <= 0.501
+      }
+
+      signal = rms_difference(samples, List.filled(samples.size, F64(expected.mean)))
+      expect (found.rms_signal - signal).abs() <= 1e-12 * signal
+
+      // The error is found from a difference of squares, so that's where it's accurate.
+      error = rms_difference(samples, ideal)
+      expect (found.rms_error.powi(2) - error.powi(2)).abs() <= 1e-12 * signal.powi(2)
+    }
   }
 }
 
@@ -176,7 +192,7 @@ test "most bursts of eight losses are solved by 16 spare packets" {
   for start in 0..=56 {
     decoded = decode(packets[..start] + packets[start + 8..])
     expect if start is 5 | 31 | 32 | 47 {
-      decoded is :incomplete
+      decoded is :estimate(_)
     } else {
       decoded == :exact(samples)
     }
@@ -194,4 +210,26 @@ test "a damaged packet counts as lost" {
   var packets = encode(samples, Options { packets: 8 })
   packets[2][33] ^= 4
   expect decode(packets) == :exact(samples)
+}
+
+test "estimates of several blocks are as the model says" {
+  for (size, packets) in [(300, 4), (257, 4), (200, 2)] {
+    for kept in 1..packets {
+      expect_as_modeled(
+        noise(size, 16, kept),
+        Options { packets, spare: 0 },
+        shuffled_numbers(packets, size)[..kept],
+      )
+    }
+  }
+}
+
+// With about as many losses as equations, and many of each, rounding errors are at their worst.
+test "estimates from 256 packets are as the model says" {
+  kept = each(1, 60, 125, 126, 127, 128)
+  expect_as_modeled(
+    noise(128, 32, kept),
+    Options { packets: 256 },
+    shuffled_numbers(256, kept)[..kept],
+  )
 }

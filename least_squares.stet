@@ -1,0 +1,123 @@
+// Finds the smallest lost coefficients that satisfy the padding's equations. The transform keeps
+// lengths, so those give the smallest record that agrees with every packet that arrived, which is
+// the least-squares estimate.
+
+import math
+import ./hadamard
+import ./layout { max_block_size }
+
+// One equation, made orthogonal to those before it by Gram-Schmidt.
+type Step {
+  padding_row: u8,
+  overlaps: List<F64>,  // How much of each earlier direction the equation had.
+  length: F64,          // The length of what was left.
+}
+
+pub type Projection {
+  lost_rows: List<u8>,
+  steps: List<Step>,
+  directions: List<List<F64>>,  // A unit vector for each step, with an item for each lost row.
+}
+
+// An equation that hasn't been used yet, less its overlaps with the directions so far.
+type Candidate { padding_row: u8, overlaps: List<F64>, rest: List<F64> }
+
+// The rank comes from exact arithmetic, so no tolerance has to decide which equations are
+// independent. Each step takes the one with the most left, which keeps rounding errors small.
+pub fn Projection.new(take lost_rows: List<u8>, padding_rows: [u8], rank: Size) -> Projection {
+  var candidates = padding_rows.map(padding_row => {
+    Candidate { padding_row, overlaps: [], rest: equation(padding_row, lost_rows) }
+  })
+
+  var steps = List<Step>(), directions = List<List<F64>>()
+  for _ in 0..rank {
+    best = candidates.find_max_by(candidate => math.dot(candidate.rest, candidate.rest))
+      else panic("the rank is at most the number of equations")
+    Candidate { padding_row, overlaps, rest } = candidates.swap_remove(best)
+    length = math.dot(rest, rest).sqrt()
+    direction = rest.map(item => item / length)
+    for edit candidate in candidates {
+      candidate.overlaps.push(remove_overlap(edit candidate.rest, direction))
+    }
+
+    steps.push(Step { padding_row, overlaps, length })
+    directions.push(direction)
+  }
+
+  Projection { lost_rows, steps, directions }
+}
+
+// The tile's lost rows have to be zeros.
+pub fn Projection.fill_lost_rows(self, edit tile: [F64], width: Size) {
+  if @steps.is_empty() { return }
+
+  // Whatever now shows in the padding is what the lost rows would have canceled.
+  var leftovers = copy tile
+  hadamard.transform_floats(edit leftovers, width)
+
+  // How far each column has to move in each direction.
+  var amounts = List.filled(@steps.size, [0.0; max_block_size])
+  for i, step in @steps {
+    covered = weighted_sum(step.overlaps, amounts[..i], width)
+    for column, leftover in leftovers[Int(step.padding_row) * width..][..width] {
+      amounts[i][column] = -(leftover + covered[column]) / step.length
+    }
+  }
+
+  var weights = List.filled(@steps.size, 0.0)
+  for i, row in @lost_rows {
+    for k, direction in @directions { weights[k] = direction[i] }
+    tile[Int(row) * width..][..width].copy_from(weighted_sum(weights, amounts, width)[..width])
+  }
+}
+
+// If one more row's value were known, how would the estimate follow? Returns how far each row of a
+// column moves, when `row` moves by one. The padding mustn't already determine that row.
+pub fn Projection.influence_of(self, row: u8, row_count: Size) -> List<F64> {
+  var free = equation(row, @lost_rows)
+  for direction in @directions { _ = remove_overlap(edit free, direction) }
+
+  var column = List.filled(row_count, 0.0)
+  for i, lost_row in @lost_rows { column[lost_row] = free[i] }
+  hadamard.transform_floats(edit column)
+  column.map(item => item / column[row])
+}
+
+fn equation(row: u8, lost_rows: [u8]) -> List<F64> {
+  lost_rows.map(lost_row => if hadamard.is_negative(row, lost_row) { -1.0 } else { 1.0 })
+}
+
+// Subtracts a vector's part in a direction, and returns the size of that part.
+fn remove_overlap(edit vector: [F64], direction: [F64]) -> F64 {
+  overlap = math.dot(vector, direction)
+  add_multiple(edit vector, -overlap, direction)
+  overlap
+}
+
+pub simd fn add_multiple(edit values: [F64], factor: F64, other: [F64]) {
+  require other.size == values.size
+
+  for i in 0..values.size { values[i] += factor * other[i] }
+}
+
+// Adds up at least the first `width` items of the runs, half a run at a time, since that's as much
+// as the registers hold.
+simd fn weighted_sum(
+  weights: [F64],
+  runs: [[F64; max_block_size]],
+  width: Size,
+) -> [F64; max_block_size] {
+  require weights.size == runs.size, width <= max_block_size
+
+  var total = [0.0; max_block_size]
+  for half in 0..width.ceil_div(32) {
+    var sums = [0.0; 32]
+    for i, weight in weights {
+      for k in 0..32 { sums[k] += weight * runs[i][32 * half + k] }
+    }
+
+    total[32 * half..][..32].copy_from(sums)
+  }
+
+  total
+}
