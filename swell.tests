@@ -233,3 +233,50 @@ test "estimates from 256 packets are as the model says" {
     shuffled_numbers(256, kept)[..kept],
   )
 }
+
+test "order and duplicates change nothing" (seed: u32) {
+  var rng = random.new(seed)
+  samples = noise(rng.below(300), 16, seed)
+  var arrived =
+    pick(encode(samples, Options { packets: 16 }), shuffled_numbers(16, seed)[rng.below(16)..])
+  expected = decode(arrived)
+
+  for _ in 0..rng.below(40) { arrived.push(arrived[rng.below(arrived.size)]) }
+  rng.shuffle(edit arrived)
+  expect decode(arrived) == expected
+}
+
+test "forged packets can't crash the receiver, or make a wrong exact record" (
+  changes: List<(u8, u8)>,
+  lost: u8,
+  in_every_packet: Bool,
+) {
+  samples = noise(21, 20, 1)
+  var packets = encode(samples, Options { packets: 8 })[lost % 8..].map(bytes => bytes)
+  for number, edit bytes in packets {
+    if number > 0 and not in_every_packet { break }
+    for (at, change) in changes.first_items(3) {
+      bytes = forged(bytes, at % (bytes.size - 4), change)
+    }
+  }
+
+  decoded = decode(packets) catch _ { return }
+  match decoded {
+    :exact(found) => expect found == samples
+    :estimate(found) => expect found.rms_error.is_finite()
+  }
+}
+
+test "the largest coefficients that a packet can hold are refused, at any loss" {
+  shape = Layout { sample_count: 12_000, packet_count: 256, row_size: 64 }
+  header = packet.Header { layout: shape, record_id: 0, fingerprint: 0, mean: 0, energy_bits: 0 }
+  value = each(-(1 << 56), (1 << 56) - 1)
+  packets = List.filled_by(256, number => {
+    var bytes = packet.begin(header, u8(number))
+    blocks.pack([value; 64], edit bytes)
+    packet.seal(edit bytes)
+    bytes
+  })
+
+  for lost in [0, 5, 255] { expect decode(packets[lost..]) fails :inconsistent }
+}
