@@ -54,10 +54,10 @@ pub simd fn pack(values: [Int], edit output: List<u8>) {
 
 // Fills `values` from the block that `bytes` starts with, and returns that block's size.
 pub simd fn unpack(bytes: [u8], edit values: [Int]) -> Size {
-  require values.size <= max_block_size
+  require values.size <= max_block_size, measure(bytes, values.size) is not none
 
-  size = measure(bytes, values.size) else panic("the block was measured when its packet was read")
   width = Int(bytes[0])
+  size = packed_size(values.size, width)
   var buffer = [u8(0); buffer_size]
   buffer[..size].copy_from(bytes[..size])
   for i in 0..values.size {
