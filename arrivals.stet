@@ -20,6 +20,22 @@ DecodeError is Shown {
   }
 }
 
+pub fn undamaged(packets: [List<u8>]) -> List<Packet> {
+  claim every bytes in packets {
+    if parsed(bytes) is some(found) { result.has(found) }
+  }
+
+  claim every found in result {
+    any bytes in packets { parsed(bytes) == found }
+  }
+
+  packets.filter_map(bytes => parsed(bytes))
+}
+
+fn parsed(bytes: [u8]) -> Packet? {
+  packet.parse(bytes) catch _ { none }
+}
+
 // Where packets disagree, all of them are refused, since keeping the first or the last would let
 // their order decide.
 pub fn collect(packets: [Packet]) -> Arrivals fails DecodeError {

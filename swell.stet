@@ -85,7 +85,10 @@ pub type Decoded = exact(List<i32>) | estimate(Estimate)
 // Rebuilds a record from whichever of its packets arrived, in any order and with any duplicates. A
 // damaged packet counts as lost.
 pub fn decode(packets: [List<u8>]) -> Decoded fails DecodeError {
-  arrived = arrivals.collect(packets.filter_map(bytes => packet.parse(bytes) catch _ { none }))
+  rebuild(arrivals.collect(arrivals.undamaged(packets)))
+}
+
+fn rebuild(arrived: arrivals.Arrivals) -> Decoded fails DecodeError {
   known = Equations(arrived.lost_rows(), arrived.header.layout.padding_rows())
   if known.is_determined() {
     :exact(exact.recover(arrived, known.solver()))
