@@ -1,3 +1,4 @@
+import crc
 import random
 import ./blocks
 import ./model { Model, noise, rms_difference }
@@ -279,4 +280,23 @@ test "the largest coefficients that a packet can hold are refused, at any loss" 
   })
 
   for lost in [0, 5, 255] { expect decode(packets[lost..]) fails :inconsistent }
+}
+
+// The hardest losses are rows that differ in only a few bits. One short of a whole such group has
+// to be solved, however many packets there are.
+test "the guarantee holds for closely related rows" (seed: u32) {
+  var rng = random.new(seed)
+  packets = 32 << rng.below(4)
+  shape = layout_for(1 + rng.below(packets), Options { packets, spare: 0 })
+  corner = u8(rng.below(packets))
+  lost = shape.sending_order().sorted_by(row => row ^ corner)[..shape.guaranteed_losses()]
+  expect Equations(lost, shape.padding_rows()).is_determined()
+}
+
+// The model shares the order of rows with the code, so this notices if a change to those would stop
+// older packets from being read.
+test "the format hasn't changed" {
+  samples = List.filled_by(20_000, i => i32(i * i % 1009))
+  packets = encode(samples, Options { packets: 256, record_id: 7 })
+  expect crc.crc32(0, packets.flat_map(bytes => bytes)) == 1_672_744_918
 }

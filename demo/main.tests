@@ -1,0 +1,9 @@
+import system { FakeLog, FakeStdout }
+
+test "the demo shows an exact record, and then estimates" {
+  var stdout = FakeStdout.new()
+  code = with Console = edit stdout, Log = FakeLog.new() { main() }
+  printed = stdout.out.utf8_lossy()
+  expect code == 0
+  expect printed.contains("10 lost: exact") and printed.count("an estimate") == 3
+}
