@@ -19,3 +19,14 @@
 5. A larger loss gives me the least-squares estimate. Its error is spread over the whole record,
    grows with each loss, and is as large as I'm told.
 6. No bytes that arrive can crash my receiver.
+
+## Other rules
+- The record's mean, rounded down, travels in every packet and is taken out before the transform.
+  So an estimate shrinks toward the mean and not toward zero, and a steady level adds no noise.
+- The label only depends on the equations. A flat record that lost too much is an estimate, with an
+  error of zero.
+- An estimate's samples are rounded to the nearest integer, and limited to the range of an `i32`.
+- The solver works modulo 2^61 - 1. With more than 37 losses, that could in theory call a determined
+  record an estimate. It can't do the reverse.
+- An empty record is allowed, and is exact from any one of its packets.
+- Two records with the same id are still told apart by their length, options and fingerprint.

@@ -12,8 +12,8 @@ import ./signs { Signs }
 pub data Estimate {
   samples: List<i32>,
 
-  // The root-mean-square difference from the samples that were sent, give or take the half unit
-  // that rounding can add. If a sample had to be limited to 32 bits, the real error is smaller.
+  // The root-mean-square difference from the samples that were sent, give or take half a unit and
+  // a millionth of rms_signal. If a sample had to be limited to 32 bits, the real error is smaller.
   rms_error: F64,
 
   // The root-mean-square distance of the sent samples from their mean, for comparison.
