@@ -1,12 +1,37 @@
 // The spec's steps, done literally and slowly: one padded list, one Hadamard matrix, and dealing by
-// position. Only the format's arbitrary choices, the layout and its two lists of rows, are shared
-// with the real code.
+// position. It imports nothing from the real code, so that one slip can't change both.
 
 import crc
 import math
 import random
 import splitmix
-import ./layout { Layout }
+
+// The table that a record is padded to.
+pub data Shape { sample_count: Int, packet_count: Int, row_size: Int }
+
+// The shortest rows that hold the samples, and leave the spare ones empty.
+pub fn Shape.shortest(sample_count: Int, packet_count: Int, spare: Int) -> Shape {
+  row_size = List
+      .filled_by(25, bits => 1 << bits)
+      .first_where(size => size * (packet_count - spare) >= sample_count)
+    else panic("the model only takes short records")
+  Shape { sample_count, packet_count, row_size }
+}
+
+pub fn Shape.sending_order(self) -> List<Int> {
+  List.filled_by(@packet_count, row => row).sorted_by(row => splitmix.mix(u64(row) + 1))
+}
+
+// Rows with fewer one bits are padding first, and a tie goes to the one that's sent sooner.
+pub fn Shape.data_rows(self) -> List<Int> {
+  var rows = List<Int>()
+  for ones in 0..=8 {
+    rows.extend(@sending_order().filter(row => row.count_ones() == ones))
+  }
+
+  while (rows.size - 1) * @row_size >= @sample_count { _ = rows.remove(0) }
+  rows
+}
 
 pub data Model {
   mean: Int,
@@ -16,26 +41,26 @@ pub data Model {
   dealt: List<List<Int>>,  // Which coefficients each packet has.
 }
 
-pub fn Model.new(samples: [i32], layout: Layout, record_id: u32) -> Model {
+pub fn Model.new(samples: [i32], shape: Shape, record_id: u32) -> Model {
   var bytes = List<u8>()
   for sample in samples { bytes.put_le32(u32.wrap(sample)) }
   var state = (u64(record_id) << 32) + u64(crc.crc32c(0, bytes)), words = List<u64>()
-  for _ in 0..264 * layout.row_size.ceil_div(64) { words.push(splitmix.next(edit state)) }
+  for _ in 0..264 * shape.row_size.ceil_div(64) { words.push(splitmix.next(edit state)) }
 
   var places = List<Int>(), signs = List<Int>()
-  data_rows = layout.data_rows()
-  for column in 0..layout.row_size {
+  data_rows = shape.data_rows()
+  for column in 0..shape.row_size {
     for i, row in data_rows {
-      if i * layout.row_size + column >= samples.size { continue }
-      places.push(Int(row) * layout.row_size + column)
-      signs.push(1 - 2 * random_bit(words, 8 + Int(row), column))
+      if i * shape.row_size + column >= samples.size { continue }
+      places.push(row * shape.row_size + column)
+      signs.push(1 - 2 * random_bit(words, 8 + row, column))
     }
   }
 
-  dealt = layout.sending_order().map(row => List.filled_by(layout.row_size, column => {
+  dealt = shape.sending_order().map(row => List.filled_by(shape.row_size, column => {
     var twist = 0
     for bit in 0..8 { twist += random_bit(words, bit, column) << bit }
-    (Int(row) ^ (twist % layout.packet_count)) * layout.row_size + column
+    (row ^ (twist % shape.packet_count)) * shape.row_size + column
   }))
 
   mean = samples.sum(sample => Int(sample)).floor_div(max(samples.size, 1))

@@ -1,7 +1,11 @@
 import crc
 import random
 import ./blocks
-import ./model { Model, noise, rms_difference }
+import ./model { Model, Shape, noise, rms_difference }
+
+fn shape_for(size: Size, options: Options) -> Shape {
+  Shape.shortest(size, options.packets, options.spare else (options.packets / 4))
+}
 
 fn coefficients_in(bytes: [u8]) -> List<Int> {
   parsed = packet.parse(bytes)
@@ -19,7 +23,7 @@ test "packets hold one Hadamard transform of the padded, scrambled record" {
   for (size, packet_count) in [(0, 4), (1, 1), (5, 2), (37, 8), (100, 256), (192, 64), (300, 4)] {
     samples = noise(size, 32, size)
     options = Options { packets: packet_count, record_id: 9 }
-    expected = Model(samples, layout_for(size, options), 9)
+    expected = Model(samples, shape_for(size, options), 9)
     packets = encode(samples, options)
     expect packets.size == packet_count
     for number, bytes in packets {
@@ -48,6 +52,26 @@ test "a plan counts the padding that rounding up adds" {
   expect plan(3072) == Plan { spare: 16, guaranteed_losses: 3, max_packet_size: 489 }
   expect plan(2048) == Plan { spare: 32, guaranteed_losses: 7, max_packet_size: 489 }
   expect plan(2048, Options { spare: 0 }).spare == 0
+}
+
+// Whether a loss is solved depends on which rows are padding, and on which packet has each row.
+test "every count of packets and of spare ones has the model's rows" {
+  for packet_bits in 0..=8 {
+    packets = 1 << packet_bits
+    for spare in 0..packets {
+      options = Options { packets, spare }
+      for size in [packets - spare, 4 * (packets - spare) + 1] {
+        expected = shape_for(size, options)
+        data_rows = expected.data_rows()
+        found = layout_for(size, options)
+        expect found.row_size == expected.row_size
+        expect found.data_rows().map(row => Int(row)) == data_rows
+        expect found.sending_order().map(row => Int(row)) == expected.sending_order()
+        expect found.padding_rows().all(row => not data_rows.has(row))
+        expect plan(size, options).spare == packets - data_rows.size
+      }
+    }
+  }
 }
 
 test "when every packet arrives, the samples come back exactly" (
@@ -125,7 +149,7 @@ fn shuffled_numbers(count: Size, seed: Int) -> List<Int> {
 }
 
 fn expect_as_modeled(samples: [i32], options: Options, numbers: [Int]) {
-  expected = Model(samples, layout_for(samples.size, options), options.record_id)
+  expected = Model(samples, shape_for(samples.size, options), options.record_id)
   basis = expected.basis(numbers)
   match decode(pick(encode(samples, options), numbers)) {
     :exact(decoded) => expect basis.size == samples.size and decoded == samples
@@ -293,8 +317,8 @@ test "the guarantee holds for closely related rows" (seed: u32) {
   expect Equations(lost, shape.padding_rows()).is_determined()
 }
 
-// The model shares the order of rows with the code, so this notices if a change to those would stop
-// older packets from being read.
+// This notices a change that would stop older packets from being read, even if it's made to the
+// model too.
 test "the format hasn't changed" {
   samples = List.filled_by(20_000, i => i32(i * i % 1009))
   packets = encode(samples, Options { packets: 256, record_id: 7 })
