@@ -150,13 +150,17 @@ fn shuffled_numbers(count: Size, seed: Int) -> List<Int> {
 
 fn expect_as_modeled(samples: [i32], options: Options, numbers: [Int]) {
   expected = Model(samples, shape_for(samples.size, options), options.record_id)
+  expect_decoded_as(expected, samples, encode(samples, options), numbers)
+}
+
+fn expect_decoded_as(expected: Model, samples: [i32], packets: [List<u8>], numbers: [Int]) {
   basis = expected.basis(numbers)
-  match decode(pick(encode(samples, options), numbers)) {
+  match decode(pick(packets, numbers)) {
     :exact(decoded) => expect basis.size == samples.size and decoded == samples
     :estimate(found) => {
       expect basis.size < samples.size
       expect found.samples.size == samples.size
-      expect found.packets_lost == options.packets - numbers.size
+      expect found.packets_lost == packets.size - numbers.size
 
       ideal = expected.estimate(basis)
       for i, sample in found.samples {
@@ -192,6 +196,21 @@ test "other losses are decoded as the model says" (seed: u32) {
   needed = packets - plan(samples.size, options).spare
   kept = if rng.chance(0.5) { needed + rng.below(3) } else { rng.below(packets) }
   expect_as_modeled(samples, options, shuffled_numbers(packets, seed).first_items(max(kept, 1)))
+}
+
+// The format allows rows that are longer than they need to be, though `encode` never makes them.
+test "layouts with far more room than samples are decoded as the model says" (seed: u32) {
+  var rng = random.new(seed)
+  packet_count = 1 << rng.below(3)
+  row_size = 1 << rng.below(8)
+  sample_count = rng.below(min(packet_count * row_size, 140) + 1)
+  samples = noise(sample_count, 1 + rng.below(32), seed)
+  expect_decoded_as(
+    Model(samples, Shape { sample_count, packet_count, row_size }, seed),
+    samples,
+    encoder.encode(samples, Layout { sample_count, packet_count, row_size }, seed),
+    shuffled_numbers(packet_count, seed)[rng.below(packet_count)..],
+  )
 }
 
 test "any loss within the guarantee is solved" {
@@ -257,6 +276,24 @@ test "estimates from 256 packets are as the model says" {
     Options { packets: 256 },
     shuffled_numbers(256, kept)[..kept],
   )
+}
+
+// Rows that are close to one row have nearly dependent equations, which random losses seldom do.
+test "the error is as reported when the lost rows are closely related" (seed: u32) {
+  var rng = random.new(seed)
+  options = Options { packets: 256, spare: rng.below(256), record_id: seed }
+  samples = noise(2 * (256 - (options.spare else 0)) - rng.below(2), 24, seed)
+  rows = shape_for(samples.size, options).sending_order()
+  center = rng.below(256)
+  numbers = shuffled_numbers(256, seed).sorted_by(number => (rows[number] ^ center).count_ones())
+  lost = ((options.spare else 0) + rng.below(9) - 4).clamp(0, 255)
+  match decode(pick(encode(samples, options), numbers[lost..])) {
+    :exact(found) => expect found == samples
+    :estimate(found) => {
+      error = rms_difference(samples, found.samples.map(sample => F64(sample)))
+      expect (found.rms_error - error).abs() <= 0.5 + 1e-6 * found.rms_signal
+    }
+  }
 }
 
 test "order and duplicates change nothing" (seed: u32) {

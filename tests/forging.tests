@@ -1,0 +1,77 @@
+// Packets that no sender wrote, made by hand from the format, with their checksums right.
+
+import crc
+import random
+import sim
+import swell
+
+data Forgery {
+  packet_bits: u8,
+  row_bits: u8,
+  sample_count: Int,
+  fingerprint: u32,
+  mean: i32,
+  energy: F64,
+}
+
+// The layout is any that the header can describe, and seldom one that `encode` would choose.
+fn any_forgery() -> Forgery {
+  packet_bits = Sim.below(9)
+  row_bits = Sim.below(min(10, 16 - packet_bits))
+  row_size = 1 << row_bits
+  room = row_size << packet_bits
+  full_rows = Sim.below(1 << packet_bits) * row_size
+  Forgery {
+    packet_bits: u8(packet_bits),
+    row_bits: u8(row_bits),
+    sample_count: sim.one_of([0, 1, full_rows, full_rows + 1, Sim.below(room), room - 1, room]),
+    fingerprint: u32(Sim.below(2)),
+    mean: sim.one_of([i32.min_value(), 0, i32.max_value()]),
+    energy: sim.one_of([0.0, -0.0, 1e-320, 1e30, F64.max_value(), F64.max_value()]),
+  }
+}
+
+// Each block has a width of its own, and every byte of it is noise or one pattern.
+fn Forgery.packet(self, number: Int, edit rng: random.Rng) -> List<u8> {
+  var bytes: List<u8> = [1, u8(number), @packet_bits, @row_bits]
+  for word in [u32(@sample_count), 7, @fingerprint, u32.wrap(@mean)] { bytes.put_le32(word) }
+  bytes.put_le64(@energy.bits())
+
+  row_size = 1 << @row_bits
+  for _ in 0..row_size by 64 {
+    width = if rng.chance(0.5) { 57 } else { 1 + rng.below(57) }
+    pattern = [0, 0x55, 0xff].get(rng.below(6))
+    bytes.push(u8(width))
+    for _ in 0..(min(row_size, 64) * width).ceil_div(8) {
+      bytes.push(u8(pattern else rng.below(256)))
+    }
+  }
+
+  bytes.put_le32(crc.crc32c(0, bytes))
+  bytes
+}
+
+test "forged packets of any layout get a sound answer, or are refused" (seed: u32) {
+  forgery = any_forgery()
+  count = 1 << forgery.packet_bits
+  var rng = random.new(seed), packets = List<List<u8>>()
+  for number in 0..count { packets.push(forgery.packet(number, edit rng)) }
+  for bytes in packets {
+    expect swell.inspect(bytes).sample_count == forgery.sample_count
+  }
+
+  rng.shuffle(edit packets)
+  lost = sim.one_of([0, min(3, count - 1), Sim.below(count), count - 1])
+  decoded = swell.decode(packets[lost..]) catch :inconsistent { return }
+  match decoded {
+    :exact(found) => {
+      var bytes = List<u8>()
+      for sample in found { bytes.put_le32(u32.wrap(sample)) }
+      expect found.size == forgery.sample_count and crc.crc32c(0, bytes) == forgery.fingerprint
+    }
+    :estimate(found) => {
+      expect found.samples.size == forgery.sample_count and found.packets_lost == lost
+      expect found.rms_signal.is_finite() and 0.0 <= found.rms_error <= found.rms_signal
+    }
+  }
+}
