@@ -1,6 +1,8 @@
 // Arithmetic modulo the prime 2^61 - 1. It's exact, its numbers don't grow, and it has room for any
 // coefficient, so a solution that's found here is the solution in integers.
 
+part proofs/modular
+
 pub const prime = (1 << 61) - 1
 
 pub type Residue = Int where 0 <= it < prime
@@ -37,22 +39,66 @@ pub fn multiply(a: Residue, b: Residue) -> Residue {
 pub fn inverse(value: Residue) -> Residue {
   require value != 0
 
-  var power: Residue = 1, square = value
-  for bit in 0..61 {
-    if ((prime - 2) >> bit) & 1 == 1 { power = multiply(power, square) }
+  claim value * result % prime == 1
+
+  proof fermat(value)
+  proof product_of_powers(value, 1, prime - 2)
+  raise(value, prime - 2)
+}
+
+inline fn raise(base: Residue, exponent: Residue) -> Residue {
+  claim never panics
+  claim terminates
+  claim result == power_of(base, exponent)
+
+  var power: Residue = 1, square = base, rest = exponent
+  spec var done = 0
+  spec var step = 1
+  while rest > 0 {
+    invariant done >= 0 and step > 0 and done + rest * step == exponent
+    invariant power == power_of(base, done) and square == power_of(base, step)
+
+    proof product_of_powers(base, done, step)
+    proof product_of_powers(base, step, step)
+    if rest % 2 == 1 {
+      power = multiply(power, square)
+      spec done += step
+    }
+
     square = multiply(square, square)
+    rest /= 2
+    spec step *= 2
   }
 
   power
 }
 
+// The dot product of the first `count` items, with nothing reduced.
+pub spec fn plain_dot(a: [Int], b: [Int], count: Int) -> Int {
+  require count <= a.size, count <= b.size
+
+  if count <= 0 { 0 } else { plain_dot(a, b, count - 1) + a[count - 1] * b[count - 1] }
+}
+
 pub inline fn dot(a: [Residue], b: [Residue]) -> Residue {
   require a.size == b.size
 
+  claim never panics
+  claim result == plain_dot(a, b, a.size) % prime
+
   var total: Residue = 0
   for start in 0..a.size by batch_size {
+    invariant plain_dot(a, b, min(start, a.size)) >= 0
+    invariant total == plain_dot(a, b, min(start, a.size)) % prime
+
     var sum = i128(total)
-    for i in start..min(start + batch_size, a.size) { sum += i128(a[i]) * b[i] }
+    for i in start..min(start + batch_size, a.size) {
+      invariant 0 <= sum <= prime + (i - start) * (prime * prime)
+      invariant sum == total + plain_dot(a, b, i) - plain_dot(a, b, start) and sum >= total
+
+      sum += i128(a[i]) * b[i]
+    }
+
     total = reduce(sum)
   }
 
