@@ -44,11 +44,14 @@ pub fn encode(samples: [i32], layout: Layout, record_id: u32) -> List<List<u8>> 
 fn transformed_rows(samples: [i32], mean: i32, layout: Layout, signs: Signs) -> List<Int> {
   data_rows = layout.data_rows()
   var rows = List.filled(data_rows.size * layout.row_size, 0)
-  layout.each_run((data_row, block, starts) => {
-    edit run = rows[layout.block_start(data_row, block)..][..starts.size]
-    for i, start in starts { run[i] = Int(samples[Int(start) + data_row]) - mean }
-    hadamard.flip_signs(edit run, signs.for_samples(data_rows[data_row], block))
-  })
+  for block in 0..layout.block_count() {
+    starts = layout.column_starts(block)
+    for data_row, row in data_rows {
+      edit run = rows[layout.block_start(data_row, block)..][..layout.run_size(data_row, block)]
+      for i in 0..run.size { run[i] = Int(samples[Int(starts[i]) + data_row]) - mean }
+      hadamard.flip_signs(edit run, signs.for_samples(row, block))
+    }
+  }
 
   for start in 0..rows.size by layout.row_size {
     hadamard.transform(edit rows[start..start + layout.row_size])

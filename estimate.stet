@@ -114,14 +114,17 @@ simd fn samples_of(take scrambled_rows: List<F64>, header: Header) -> List<i32> 
   data_rows = layout.data_rows()
   mean = F64(header.mean)
   var rows = scrambled_rows, samples = List.filled(layout.sample_count, i32(0))
-  layout.each_run((data_row, block, starts) => {
-    edit run = rows[layout.block_start(data_row, block)..][..starts.size]
-    hadamard.flip_float_signs(edit run, signs.for_samples(data_rows[data_row], block))
-    for i, start in starts {
-      rounded = (run[i] + mean).round_half_even()
-      samples[Int(start) + data_row] = i32(rounded.to_int_clamped(i32.min_value(), i32.max_value()))
+  for block in 0..layout.block_count() {
+    starts = layout.column_starts(block)
+    for data_row, row in data_rows {
+      edit run = rows[layout.block_start(data_row, block)..][..layout.run_size(data_row, block)]
+      hadamard.flip_float_signs(edit run, signs.for_samples(row, block))
+      for i, value in run {
+        sample = (value + mean).round_half_even().to_int_clamped(i32.min_value(), i32.max_value())
+        samples[Int(starts[i]) + data_row] = i32(sample)
+      }
     }
-  })
+  }
 
   samples
 }

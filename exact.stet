@@ -41,13 +41,16 @@ fn samples_of(take transformed_rows: List<Int>, header: Header) -> List<i32> {
   data_rows = layout.data_rows()
   scale_bits = u64(layout.padded_size()).trailing_zeros()
   var samples = List.filled(layout.sample_count, i32(0))
-  layout.each_run((data_row, block, starts) => {
-    edit run = rows[layout.block_start(data_row, block)..][..starts.size]
-    hadamard.flip_signs(edit run, signs.for_samples(data_rows[data_row], block))
-    for i, start in starts {
-      samples[Int(start) + data_row] = i32.wrap(run[i] >> scale_bits) +% header.mean
+  for block in 0..layout.block_count() {
+    starts = layout.column_starts(block)
+    for data_row, row in data_rows {
+      edit run = rows[layout.block_start(data_row, block)..][..layout.run_size(data_row, block)]
+      hadamard.flip_signs(edit run, signs.for_samples(row, block))
+      for i, value in run {
+        samples[Int(starts[i]) + data_row] = i32.wrap(value >> scale_bits) +% header.mean
+      }
     }
-  })
+  }
 
   samples
 }

@@ -5,6 +5,8 @@
 // and a lost packet takes the same equation from all of them. So the receiver works on one matrix
 // of at most 256 rows, however long the record is.
 
+part proofs/layout
+
 import splitmix
 
 // A packet's number is one byte.
@@ -35,8 +37,16 @@ pub fn plan(sample_count: Size, packet_count: PacketCount, spare: Size) -> Layou
       and (layout.row_size == 1 or 2 * sample_count > (packet_count - spare) * layout.row_size)
   }
 
+  // A record is only refused if even the longest rows can't hold it.
+  claim (result is none) == (sample_count * packet_count > (packet_count - spare) * max_padded_size)
+  claim never panics
+
   var row_size = 1
   while (packet_count - spare) * row_size < sample_count {
+    invariant row_size.is_power_of_two() and packet_count * row_size <= max_padded_size
+    invariant row_size == 1 or 2 * sample_count > (packet_count - spare) * row_size
+
+    proof doubling(packet_count, row_size)
     row_size *= 2
     if packet_count * row_size > max_padded_size { return none }
   }
@@ -46,57 +56,123 @@ pub fn plan(sample_count: Size, packet_count: PacketCount, spare: Size) -> Layou
 
 pub fn Layout.padded_size(self) -> Size { @packet_count * @row_size }
 
-pub fn Layout.data_row_count(self) -> Size { @sample_count.ceil_div(@row_size) }
+pub fn Layout.data_row_count(self) -> Size {
+  claim result <= @packet_count
+  claim (result - 1) * @row_size < @sample_count <= result * @row_size <= max_padded_size
 
-pub fn Layout.block_size(self) -> Size { min(@row_size, max_block_size) }
+  @sample_count.ceil_div(@row_size)
+}
 
-pub fn Layout.block_count(self) -> Size { @row_size / @block_size() }
+pub fn Layout.block_size(self) -> Size {
+  claim 1 <= result <= max_block_size and result.is_power_of_two()
+
+  min(@row_size, max_block_size)
+}
+
+pub fn Layout.block_count(self) -> Size {
+  claim 1 <= result <= @row_size and result * @block_size() == @row_size
+
+  proof if @row_size > max_block_size { prove @row_size % max_block_size == 0 by bits }
+  @row_size / @block_size()
+}
 
 // How many samples the last data row has. The rest of it is zeros, and the other rows are full.
-pub fn Layout.last_row_size(self) -> Size { @sample_count - (@data_row_count() - 1) * @row_size }
+pub fn Layout.last_row_size(self) -> Size {
+  claim 1 <= result <= @row_size
+
+  @sample_count - (@data_row_count() - 1) * @row_size
+}
+
+// Whether a sample goes at this place in the data rows, which are full apart from the last one's
+// end.
+pub spec fn Layout.has_sample(self, data_row: Int, column: Int) -> Bool {
+  0 <= data_row and 0 <= column < @row_size and data_row * @row_size + column < @sample_count
+}
 
 // The position in the record of a column's first sample. Samples run down the columns, so that if
 // one row is estimated worse than the others, it isn't a stretch of time that suffers.
-pub fn Layout.column_start(self, column: Size) -> Size {
+pub spec fn Layout.column_start(self, column: Int) -> Int {
+  opaque
+
   column * (@data_row_count() - 1) + min(column, @last_row_size())
+}
+
+// The column starts of one block. Going a block at a time only touches a short stretch of the
+// record.
+pub inline fn Layout.column_starts(self, block: Size) -> [u32; max_block_size] {
+  require block < @block_count()
+
+  claim never panics
+  claim if @sample_count > 0 {
+    every i in 0..@block_size() { result[i] == @column_start(block * @block_size() + i) }
+  }
+
+  var starts = [u32(0); max_block_size]
+  if @sample_count == 0 { return starts }
+  first_column = block * @block_size()
+  full_rows = @data_row_count() - 1
+  last_row_size = @last_row_size()
+  proof block_is_inside(self, 0, block)
+  for i in 0..@block_size() {
+    invariant every k in 0..i { starts[k] == @column_start(first_column + k) }
+
+    column = first_column + i
+    proof unfold @column_start(column)
+    prove 0 <= column * full_rows <= @row_size * full_rows
+    starts[i] = u32(column * full_rows + min(column, last_row_size))
+  }
+
+  starts
+}
+
+// How many samples a block of a data row has.
+pub fn Layout.run_size(self, data_row: Size, block: Size) -> Size {
+  require data_row < @data_row_count(), block < @block_count()
+
+  claim never panics
+  claim result <= @block_size()
+  claim every i in 0..@block_size() {
+    (i < result) == @has_sample(data_row, block * @block_size() + i)
+  }
+
+  proof block_is_inside(self, data_row, block)
+  (@sample_count - @block_start(data_row, block)).clamp(0, @block_size())
 }
 
 // Where a block of a data row starts, in a list of just the data rows.
 pub fn Layout.block_start(self, data_row: Size, block: Size) -> Size {
+  require data_row < @data_row_count(), block < @block_count()
+
+  claim never panics
+  claim result + @block_size() <= @data_row_count() * @row_size
+
+  proof block_is_inside(self, data_row, block)
   data_row * @row_size + block * @block_size()
 }
 
-// Calls `visit` with each data row of each block, and the column starts of the samples that are
-// there. It goes a block at a time, which only touches one short stretch of the record.
-pub inline fn Layout.each_run(self, visit: fn(Size, Size, [u32])) {
-  block_size = @block_size()
-  row_count = @data_row_count()
-  if row_count == 0 { return }
+// The rows that are padding.
+pub fn Layout.padding_rows(self) -> List<u8> {
+  claim result.size == @packet_count - @data_row_count() and are_rows(result, @packet_count)
 
-  var starts = [u32(0); max_block_size]
-  for block in 0..@block_count() {
-    first_column = block * block_size
-    for i in 0..block_size { starts[i] = u32(@column_start(first_column + i)) }
-    last_size = (@last_row_size() - first_column).clamp(0, block_size)
-    for data_row in 0..row_count {
-      visit(
-        data_row,
-        block,
-        starts[..if data_row + 1 < row_count { block_size } else { last_size }],
-      )
-    }
-  }
+  @orders().by_weight[..@packet_count - @data_row_count()]
 }
 
-// The rows that are padding.
-pub fn Layout.padding_rows(self) -> List<u8> { @ranked_rows()[..@packet_count - @data_row_count()] }
-
 // The rows that hold samples, in the order that each column is filled.
-pub fn Layout.data_rows(self) -> List<u8> { @ranked_rows()[@packet_count - @data_row_count()..] }
+pub fn Layout.data_rows(self) -> List<u8> {
+  claim result.size == @data_row_count() and are_rows(result, @packet_count)
+  claim every row in result { not @padding_rows().has(row) }
+
+  @orders().by_weight[@packet_count - @data_row_count()..]
+}
 
 // The row of the transformed table that each packet carries. Rows with neighboring numbers have
 // closely related equations, so unshuffled, a burst of losses would be the hardest kind to solve.
-pub fn Layout.sending_order(self) -> List<u8> { shuffled_rows.filter(row => row < @packet_count) }
+pub fn Layout.sending_order(self) -> List<u8> {
+  claim result.size == @packet_count and are_rows(result, @packet_count)
+  claim every row in 0..@packet_count { result.has(u8(row)) }
+
+  @orders().shuffled
+}
 
 // How many packets can be lost, whichever they are, with the record still determined.
 //
@@ -107,10 +183,44 @@ pub fn Layout.guaranteed_losses(self) -> Size {
   (1 << first_data_row.count_ones()) - 1
 }
 
-fn Layout.ranked_rows(self) -> List<u8> { rows_by_weight.filter(row => row < @packet_count) }
+// Whether these are all different, and all in a table of `count` rows.
+pub spec fn are_rows(rows: [u8], count: Int) -> Bool {
+  every j in 0..rows.size {
+    rows[j] < count and every i in 0..j { rows[i] != rows[j] }
+  }
+}
 
-const shuffled_rows: List<u8> =
-  List.filled_by(max_packets, row => u8(row)).sorted_by(row => splitmix.mix(u64(row) + 1))
+// Two orders of all the rows of one table.
+type Orders { shuffled: List<u8>, by_weight: List<u8> }
 
-// The sort is stable, so rows with as many one bits stay shuffled.
-const rows_by_weight: List<u8> = shuffled_rows.sorted_by(row => row.count_ones())
+// The build tests this `where`, so proofs can rely on it.
+type AllOrders { by_bits: List<Orders> }
+  where by_bits.size == 9 and every bits, orders in by_bits { orders.are_sound(1 << bits) }
+
+fn Orders.new(count: PacketCount) -> Orders {
+  shuffled = List.filled_by(count, row => u8(row)).sorted_by(row => splitmix.mix(u64(row) + 1))
+
+  // The sort is stable, so rows with as many one bits stay shuffled.
+  Orders { shuffled, by_weight: shuffled.sorted_by(row => row.count_ones()) }
+}
+
+const all_orders = AllOrders { by_bits: List.filled_by(9, bits => Orders(1 << bits)) }
+
+fn Layout.orders(self) -> read Orders {
+  claim never panics
+  claim result.are_sound(@packet_count)
+
+  all_orders.by_bits[@packet_count.trailing_zeros()]
+}
+
+fn Orders.are_sound(self, count: Int) -> Bool {
+  is_every_row(@shuffled, count) and is_every_row(@by_weight, count)
+}
+
+fn is_every_row(rows: [u8], count: Int) -> Bool {
+  rows.size == count <= max_packets
+    and (every row in 0..rows.size { rows.has(u8(row)) })
+    and every j in 0..rows.size {
+      rows[j] < rows.size and every i in 0..j { rows[i] != rows[j] }
+    }
+}

@@ -23,7 +23,9 @@ test "each sample has one place, and each row has one use" (sample_count: u8, pa
   var positions = List<Int>()
   for row in 0..layout.data_row_count() {
     size = if row + 1 == layout.data_row_count() { layout.last_row_size() } else { layout.row_size }
-    for column in 0..size { positions.push(layout.column_start(column) + row) }
+    for column in 0..size {
+      positions.push(Int(layout.column_starts(column / 64)[column % 64]) + row)
+    }
   }
 
   expect positions.sorted() == List.filled_by(sample_count, i => i)

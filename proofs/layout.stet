@@ -1,0 +1,119 @@
+// Where blocks and samples are in the table.
+
+part of layout
+
+proof fn doubling(packet_count: PacketCount, row_size: RowSize) {
+  require packet_count * row_size <= max_padded_size
+
+  claim (2 * row_size).is_power_of_two()
+  claim packet_count * row_size == max_padded_size or 2 * packet_count * row_size <= max_padded_size
+
+  prove (2 * row_size).is_power_of_two() by bits
+
+  product_is_power_of_two(packet_count, row_size)
+  total = packet_count * row_size
+  prove total == max_padded_size or 2 * total <= max_padded_size by bits
+}
+
+pub proof fn product_is_power_of_two(packet_count: PacketCount, size: RowSize) {
+  claim (packet_count * size).is_power_of_two()
+
+  prove packet_count is 1 | 2 | 4 | 8 | 16 | 32 | 64 | 128 | 256 by bits
+  prove (2 * size).is_power_of_two() and (4 * size).is_power_of_two() by bits
+  prove (8 * size).is_power_of_two() and (16 * size).is_power_of_two() by bits
+  prove (32 * size).is_power_of_two() and (64 * size).is_power_of_two() by bits
+  prove (128 * size).is_power_of_two() and (256 * size).is_power_of_two() by bits
+}
+
+// In a table with rows of `width` items, a row ends before any later one starts.
+pub proof fn row_is_before(row: Int, later: Int, width: Int) {
+  require 0 <= row < later, width >= 0
+
+  claim 0 <= row * width and row * width + width <= later * width
+}
+
+pub proof fn block_is_inside(layout: Layout, data_row: Int, block: Int) {
+  require 0 <= data_row < layout.data_row_count(), 0 <= block < layout.block_count()
+
+  spec width = layout.block_size()
+  claim 0 <= block * width and block * width + width <= layout.row_size
+  claim 0 <= data_row * layout.row_size
+  claim data_row * layout.row_size + layout.row_size <= layout.data_row_count() * layout.row_size
+
+  row_is_before(block, layout.block_count(), width)
+  row_is_before(data_row, layout.data_row_count(), layout.row_size)
+}
+
+// A column's samples come just before the next column's.
+proof fn column_is_filled(layout: Layout, data_row: Int, column: Int) {
+  require 0 <= data_row, 0 <= column < layout.row_size
+
+  claim layout.has_sample(data_row, column)
+    == (layout.column_start(column) + data_row < layout.column_start(column + 1))
+
+  unfold layout.column_start(column)
+  unfold layout.column_start(column + 1)
+  last = layout.data_row_count() - 1
+  if data_row < last { row_is_before(data_row, last, layout.row_size) }
+  if data_row > last {
+    prove data_row * layout.row_size >= (last + 1) * layout.row_size
+  }
+}
+
+proof fn columns_are_in_order(layout: Layout, column: Int, later: Int) {
+  require layout.sample_count > 0, column <= later
+
+  claim layout.column_start(column) <= layout.column_start(later)
+  claim layout.column_start(0) == 0 and layout.column_start(layout.row_size) == layout.sample_count
+
+  unfold layout.column_start(column)
+  unfold layout.column_start(later)
+  unfold layout.column_start(0)
+  unfold layout.column_start(layout.row_size)
+  prove (later - column) * (layout.data_row_count() - 1) >= 0
+}
+
+// Each place that has a sample has one of the record's.
+pub proof fn place_has_a_sample(layout: Layout, data_row: Int, column: Int) {
+  require layout.has_sample(data_row, column)
+
+  claim 0 <= layout.column_start(column) + data_row < layout.sample_count
+
+  column_is_filled(layout, data_row, column)
+  columns_are_in_order(layout, 0, column)
+  columns_are_in_order(layout, column + 1, layout.row_size)
+}
+
+// No two places have the same sample.
+pub proof fn places_differ(layout: Layout, row_a: Int, column_a: Int, row_b: Int, column_b: Int) {
+  require layout.has_sample(row_a, column_a), layout.has_sample(row_b, column_b)
+  require layout.column_start(column_a) + row_a == layout.column_start(column_b) + row_b
+
+  claim row_a == row_b and column_a == column_b
+
+  column_is_filled(layout, row_a, column_a)
+  column_is_filled(layout, row_b, column_b)
+  if column_a < column_b { columns_are_in_order(layout, column_a + 1, column_b) }
+  if column_b < column_a { columns_are_in_order(layout, column_b + 1, column_a) }
+}
+
+// The last column before `end` that starts at or before this position.
+pub spec fn Layout.column_of(self, position: Int, end: Int) -> Int {
+  claim 0 <= result < max(end, 1)
+  claim result == 0 or @column_start(result) <= position
+  claim result + 1 >= end or position < @column_start(result + 1)
+
+  if end <= 1 { return 0 }
+  if @column_start(end - 1) <= position { end - 1 } else { @column_of(position, end - 1) }
+}
+
+// Every sample has a place.
+pub proof fn sample_has_a_place(layout: Layout, position: Int) {
+  require 0 <= position < layout.sample_count
+
+  spec column = layout.column_of(position, layout.row_size)
+  claim layout.has_sample(position - layout.column_start(column), column)
+
+  columns_are_in_order(layout, 0, 0)
+  column_is_filled(layout, position - layout.column_start(column), column)
+}
