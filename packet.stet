@@ -14,12 +14,14 @@
 //       28        the coefficients, in blocks of 64 or one shorter block (blocks.stet)
 //     last     4  a CRC-32C of all the bytes before it
 
+part proofs/packet
+
 import crc
 import ./blocks
 import ./layout { Layout, max_packets, max_padded_size }
 
 const version = 1
-const header_size = 28
+pub const header_size = 28
 const checksum_size = 4
 
 // What all the packets of a record have in common.
@@ -31,7 +33,9 @@ pub data Header {
   energy_bits: u64,  // As bits, so that every header is equal to itself.
 }
 
-pub data Packet { header: Header, number: u8, body: [u8] } where number < header.layout.packet_count
+pub type Packet { pub readonly header: Header, pub readonly number: u8, pub readonly body: [u8] }
+  where number < header.layout.packet_count
+  claim is_row(@body, @header.layout)
 
 // Why some bytes aren't a packet.
 pub type Damage = too_short | bad_checksum | unknown_version | malformed
@@ -49,8 +53,83 @@ Damage is Shown {
 
 pub fn Header.energy(self) -> F64 { F64.from_bits(@energy_bits) }
 
+// Whether these bytes are the packet with this header and number, as the format above has it.
+pub spec fn is_packet(bytes: [u8], header: Header, number: u8) -> Bool {
+  bytes.size >= header_size + checksum_size
+    and starts_with_header(bytes, header, number)
+    and number < header.layout.packet_count
+    and header.has_possible_energy()
+    and is_row(body_of(bytes), header.layout)
+    and bytes.load_le32(bytes.size - 4) == crc.crc32c_of(0, bytes[..bytes.size - 4])
+}
+
+pub spec fn Header.has_possible_energy(self) -> Bool { @energy().is_finite() and @energy() >= 0.0 }
+
+pub spec fn starts_with_header(bytes: [u8], header: Header, number: u8) -> Bool {
+  bytes.size >= header_size
+    and bytes[0] == version
+    and bytes[1] == number
+    and bytes[2] <= 8
+    and 1 << bytes[2] == header.layout.packet_count
+    and bytes[3] <= 24
+    and 1 << bytes[3] == header.layout.row_size
+    and bytes.load_le32(4) == header.layout.sample_count
+    and bytes.load_le32(8) == header.record_id
+    and bytes.load_le32(12) == header.fingerprint
+    and i32.wrap(bytes.load_le32(16)) == header.mean
+    and bytes.load_le64(20) == header.energy_bits
+}
+
+pub spec fn body_of(bytes: [u8]) -> [u8] {
+  if bytes.size < header_size + checksum_size {
+    []
+  } else {
+    bytes[header_size..bytes.size - checksum_size]
+  }
+}
+
+pub spec fn is_row(body: [u8], layout: Layout) -> Bool {
+  has_blocks(body, layout.block_size(), layout.block_count())
+}
+
+// Whether the body is this many whole blocks, and nothing else.
+pub spec fn has_blocks(body: [u8], block_size: blocks.Count, count: Int) -> Bool {
+  opaque
+
+  offset_of(body, block_size, count) == body.size
+    and every block in 0..count { is_block_at(body, block_size, block) }
+}
+
+pub spec fn is_block_at(body: [u8], block_size: blocks.Count, block: Int) -> Bool {
+  blocks.size_of(body[offset_of(body, block_size, block)..], block_size) > 0
+}
+
+pub spec fn offset_of(body: [u8], block_size: blocks.Count, block: Int) -> Int {
+  opaque
+
+  decreases block
+  claim 0 <= result <= body.size
+  claim if block <= 0 { result == 0 }
+
+  if block <= 0 { return 0 }
+  earlier = offset_of(body, block_size, block - 1)
+  earlier + blocks.size_of(body[earlier..], block_size)
+}
+
+// The coefficients in one of a body's blocks.
+pub spec fn run_in(body: [u8], block_size: blocks.Count, block: Int) -> [Int] {
+  opaque
+
+  claim result.size == block_size
+
+  blocks.values_in(body[offset_of(body, block_size, block)..], block_size)
+}
+
 // Returns the start of a packet, to which the caller appends its blocks, before calling `seal`.
 pub fn begin(header: Header, number: u8) -> List<u8> {
+  claim never panics
+  claim result.size == header_size and starts_with_header(result, header, number)
+
   layout = header.layout
   var bytes: List<u8> = [version, number, log2(layout.packet_count), log2(layout.row_size)]
   bytes.put_le32(u32(layout.sample_count))
@@ -61,10 +140,17 @@ pub fn begin(header: Header, number: u8) -> List<u8> {
   bytes
 }
 
-pub fn seal(edit bytes: List<u8>) { bytes.put_le32(crc.crc32c(0, bytes)) }
+pub fn seal(edit bytes: List<u8>) {
+  claim bytes.size == old bytes.size + checksum_size and bytes[..old bytes.size] == old bytes
+  claim bytes.load_le32(old bytes.size) == crc.crc32c_of(0, old bytes)
+
+  bytes.put_le32(crc.crc32c(0, bytes))
+}
 
 // The most bytes that a packet of this layout can have, whatever the samples are.
 pub fn max_size(layout: Layout) -> Size {
+  claim never panics
+
   header_size + layout.block_count() * blocks.max_size(layout.block_size()) + checksum_size
 }
 
@@ -74,6 +160,19 @@ pub fn parse(bytes: [u8]) -> Packet fails Damage {
   // Nothing is believed unless its checksum is right.
   claim if succeeds {
     bytes.size >= 32 and bytes.load_le32(bytes.size - 4) == crc.crc32c(0, bytes[..bytes.size - 4])
+  }
+
+  // It accepts all that the format allows, and nothing else.
+  claim if succeeds {
+    is_packet(bytes, result.header, result.number) and result.body == body_of(bytes)
+  }
+
+  claim every sent: Header {
+    every place: u8 {
+      if is_packet(bytes, sent, place) {
+        succeeds and result.header == sent and result.number == place
+      }
+    }
   }
 
   if bytes.size < header_size + checksum_size { fail :too_short }
@@ -106,8 +205,17 @@ fn parse_layout(packet_bits: u8, row_bits: u8, sample_count: u32) -> Layout? {
 }
 
 fn is_whole_row(body: [u8], layout: Layout) -> Bool {
+  claim result == is_row(body, layout)
+
+  spec block_size = layout.block_size()
+  proof unfold has_blocks(body, block_size, layout.block_count())
   var rest = body
-  for _ in 0..layout.block_count() {
+  for block in 0..layout.block_count() {
+    invariant rest == body[offset_of(body, block_size, block)..]
+    invariant every earlier in 0..block { is_block_at(body, block_size, earlier) }
+
+    proof unfold offset_of(body, block_size, block + 1)
+    prove is_block_at(body, block_size, block) == (blocks.size_of(rest, block_size) > 0)
     size = blocks.measure(rest, layout.block_size()) else return false
     rest = rest[size..]
   }
