@@ -6,6 +6,7 @@
 part proofs/blocks
 
 import ./layout { max_block_size }
+import ./tables
 
 const max_width = 57
 
@@ -94,7 +95,7 @@ pub simd fn pack(values: [Int], edit output: List<u8>) {
     invariant every j in 0..i { has_field(buffer, j * width, width, values[j]) }
 
     spec before = buffer
-    proof layout.row_is_before(i, max_block_size, width)
+    proof tables.row_is_before(i, max_block_size, width)
     put_field(edit buffer, edit pending, i * width, width, value)
     proof fields_are_kept(before, buffer, values[..i], width)
   }
@@ -188,7 +189,7 @@ pub simd fn unpack(bytes: [u8], edit values: [Int]) -> Size {
     invariant every j in 0..i { has_field(buffer, j * width, width, values[j]) }
 
     first_bit = i * width
-    proof layout.row_is_before(i, max_block_size, width)
+    proof tables.row_is_before(i, max_block_size, width)
     values[i] = field_of(buffer.load_le64(1 + first_bit / 8), first_bit % 8, width)
     proof loaded_field(buffer, first_bit, width)
   }

@@ -3,6 +3,8 @@
 
 part proofs/hadamard
 
+import ./tables { row_of }
+
 // Rows that are no longer than this stay in the first-level cache while they're transformed.
 const cached_size = 2048
 
@@ -80,6 +82,32 @@ pub simd fn transform(edit values: [Int], width: Size = 1) {
 
   proof wrapping_is_plain(values, width)
   butterflies(edit values, width, wrapping_pair)
+}
+
+// Transforms each row of a table by itself.
+pub fn transform_rows(edit values: [Int], row_count: Size, row_size: Size) {
+  proved require values.size == row_count * row_size, row_size.is_power_of_two()
+
+  claim never panics
+  claim every row in 0..row_count {
+    row_of(values, row_size, row) == wrapped(plain(row_of(old values, row_size, row), 1))
+  }
+
+  for row in 0..row_count {
+    invariant every done in 0..row {
+      row_of(values, row_size, done) == wrapped(plain(row_of(old values, row_size, done), 1))
+    }
+
+    invariant every left in row..row_count {
+      row_of(values, row_size, left) == row_of(old values, row_size, left)
+    }
+
+    spec before = values
+    proof tables.row_is_slice(values, row_size, row_count, row)
+    transform(edit values[row * row_size..row * row_size + row_size])
+    proof tables.row_is_slice(values, row_size, row_count, row)
+    proof tables.other_rows_are_kept(before, values, row_size, row_count, row)
+  }
 }
 
 pub simd fn transform_floats(edit values: [F64], width: Size = 1) {

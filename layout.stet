@@ -8,6 +8,8 @@
 part proofs/layout
 
 import splitmix
+import ./hadamard
+import ./tables { row_is_before, row_of }
 
 // A packet's number is one byte.
 pub const max_packets = 256
@@ -103,9 +105,7 @@ pub inline fn Layout.column_starts(self, block: Size) -> [u32; max_block_size] {
   require block < @block_count()
 
   claim never panics
-  claim if @sample_count > 0 {
-    every i in 0..@block_size() { result[i] == @column_start(block * @block_size() + i) }
-  }
+  claim @are_column_starts(result, block)
 
   var starts = [u32(0); max_block_size]
   if @sample_count == 0 { return starts }
@@ -123,6 +123,11 @@ pub inline fn Layout.column_starts(self, block: Size) -> [u32; max_block_size] {
   }
 
   starts
+}
+
+pub spec fn Layout.are_column_starts(self, starts: [u32; max_block_size], block: Size) -> Bool {
+  @sample_count == 0
+    or every i in 0..@block_size() { starts[i] == @column_start(block * @block_size() + i) }
 }
 
 // How many samples a block of a data row has.
@@ -151,14 +156,14 @@ pub fn Layout.block_start(self, data_row: Size, block: Size) -> Size {
 }
 
 // The rows that are padding.
-pub fn Layout.padding_rows(self) -> List<u8> {
+pub fn Layout.padding_rows(self) -> [u8] {
   claim result.size == @packet_count - @data_row_count() and are_rows(result, @packet_count)
 
   @orders().by_weight[..@packet_count - @data_row_count()]
 }
 
 // The rows that hold samples, in the order that each column is filled.
-pub fn Layout.data_rows(self) -> List<u8> {
+pub fn Layout.data_rows(self) -> [u8] {
   claim result.size == @data_row_count() and are_rows(result, @packet_count)
   claim every row in result { not @padding_rows().has(row) }
 
@@ -167,7 +172,7 @@ pub fn Layout.data_rows(self) -> List<u8> {
 
 // The row of the transformed table that each packet carries. Rows with neighboring numbers have
 // closely related equations, so unshuffled, a burst of losses would be the hardest kind to solve.
-pub fn Layout.sending_order(self) -> List<u8> {
+pub fn Layout.sending_order(self) -> [u8] {
   claim result.size == @packet_count and are_rows(result, @packet_count)
   claim every row in 0..@packet_count { result.has(u8(row)) }
 

@@ -7,6 +7,11 @@ import ./packet { Header }
 pub fn header_for(samples: [i32], layout: Layout, record_id: u32) -> Header {
   require samples.size == layout.sample_count
 
+  claim never panics
+  claim terminates
+  claim result.layout == layout and result.record_id == record_id and result.has_possible_energy()
+  claim result.fingerprint == fingerprint(samples)
+
   mean = mean_of(samples)
   energy_bits = energy_of(samples, mean).bits()
   Header { layout, record_id, fingerprint: fingerprint(samples), mean, energy_bits }
@@ -14,6 +19,9 @@ pub fn header_for(samples: [i32], layout: Layout, record_id: u32) -> Header {
 
 // Returns the CRC-32C of the samples' little-endian bytes.
 pub simd fn fingerprint(samples: [i32]) -> u32 {
+  claim never panics
+  claim terminates
+
   var checksum = u32(0), buffer = [u8(0); 4096]
   for chunk in samples.chunks(1024) {
     for i, sample in chunk { buffer.store_le32(4 * i, u32.wrap(sample)) }
@@ -28,15 +36,25 @@ pub simd fn fingerprint(samples: [i32]) -> u32 {
 simd fn mean_of(samples: [i32]) -> i32 {
   require samples.size <= layout.max_padded_size
 
+  claim never panics
+
   if samples.is_empty() { return 0 }
   var total = 0
-  for sample in samples { total += sample }
+  for i, sample in samples {
+    invariant i * i32.min_value() <= total <= i * i32.max_value()
+
+    total += sample
+  }
+
   i32(total.floor_div(samples.size))
 }
 
 // Each square fills 64 bits, so their halves are added separately, which keeps both sums exact.
 simd fn energy_of(samples: [i32], mean: i32) -> F64 {
   require samples.size <= layout.max_padded_size
+
+  claim never panics
+  claim result.is_finite() and result >= 0.0
 
   var high = u64(0), low = u64(0)
   for sample in samples {
@@ -46,5 +64,8 @@ simd fn energy_of(samples: [i32], mean: i32) -> F64 {
     low += square & 0xffff_ffff
   }
 
-  F64((i128(high) << 32) + low)
+  // Both parts convert exactly, so this only rounds once, as `F64(total)` would. The prover knows
+  // nothing about that conversion.
+  total = (i128(high) << 32) + low
+  F64(Int(total >> 48)) * F64(1 << 48) + F64(Int(total & ((1 << 48) - 1)))
 }

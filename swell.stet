@@ -9,6 +9,7 @@ import ./estimate
 import ./exact
 import ./layout { Layout }
 import ./packet
+import ./summary
 
 pub data Options {
   // How many packets to make: a power of two, up to 256.
@@ -46,6 +47,8 @@ pub data Plan {
 }
 
 pub fn plan(sample_count: Size, options: Options = Options {}) -> Plan fails EncodeError {
+  claim never panics
+
   shape = layout_for(sample_count, options)
   Plan {
     spare: shape.packet_count - shape.data_row_count(),
@@ -56,7 +59,22 @@ pub fn plan(sample_count: Size, options: Options = Options {}) -> Plan fails Enc
 
 // Returns the record's packets, in the order that they're best sent.
 pub fn encode(samples: [i32], options: Options = Options {}) -> List<List<u8>> fails EncodeError {
-  encoder.encode(samples, layout_for(samples.size, options), options.record_id)
+  // No samples can crash the sender, and the plan says when they're refused.
+  claim never panics
+  claim succeeds == (plan(samples.size, options) succeeds)
+
+  claim if succeeds {
+    result.size == options.packets
+      and every bytes in result { bytes.size <= plan(samples.size, options).max_packet_size }
+  }
+
+  shape = layout_for(samples.size, options)
+  packets = encoder.encode(samples, shape, options.record_id)
+  prove every number, bytes in packets { bytes.size <= packet.max_size(shape) } by {
+    packet.size_is_limited(bytes, summary.header_for(samples, shape, options.record_id), u8(number))
+  }
+
+  packets
 }
 
 pub type Damage = packet.Damage

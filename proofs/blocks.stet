@@ -106,7 +106,7 @@ proof fn fields_are_kept(before: [u8], after: [u8], values: [Int], width: Width)
   }
 
   claim every j in 0..values.size { has_field(after, j * width, width, values[j]) } by {
-    layout.row_is_before(j, values.size, width)
+    tables.row_is_before(j, values.size, width)
     unfold has_field(before, j * width, width, values[j])
     unfold has_field(after, j * width, width, values[j])
   }
@@ -187,7 +187,7 @@ proof fn has_one_reading(bytes: [u8], values: [Int]) {
   only_block_matters(bytes, padded, values)
   prove padded[0] == width
   prove every i in 0..values.size { has_field(padded, i * width, width, found[i]) } by {
-    layout.row_is_before(i, values.size, width)
+    tables.row_is_before(i, values.size, width)
     loaded_field(padded, i * width, width)
     prove found[i] == value_in(padded, i)
   }
