@@ -2,11 +2,16 @@
 // it can't depend on their order, or on how often each came.
 
 import ./blocks
+import ./layout { are_rows }
 import ./packet { Header, Packet }
+import ./tables { row_of, zeros }
 
 // The body of each packet, by its number, or none if it was lost.
-pub data Arrivals { header: Header, bodies: List<[u8]?> }
+pub type Arrivals { pub readonly header: Header, pub readonly bodies: List<[u8]?> }
   where bodies.size == header.layout.packet_count
+  claim every body in @bodies {
+    if body is some(bytes) { packet.is_row(bytes, @header.layout) }
+  }
 
 pub type DecodeError = no_packets | mixed_records | inconsistent
 
@@ -88,31 +93,76 @@ spec fn copies_agree(packets: [Packet]) -> Bool {
 
 // The rows of the transformed table that no packet brought.
 pub fn Arrivals.lost_rows(self) -> List<u8> {
+  spec order = @header.layout.sending_order()
+  claim are_rows(result, @bodies.size) and result.size == @bodies.count(body => body is none)
+  claim every number, body in @bodies { result.has(order[number]) == (body is none) }
+
   var lost = List<u8>()
   for number, row in @header.layout.sending_order() {
+    invariant are_rows(lost, @bodies.size)
+      and lost.size == @bodies[..number].count(body => body is none)
+    invariant every other, body in @bodies {
+      lost.has(@header.layout.sending_order()[other]) == (other < number and body is none)
+    }
+
     if @bodies[number] is none { lost.push(row) }
   }
 
   lost
 }
 
-// Calls `visit` with each block of columns in turn, as a tile that has a row for each packet. Lost
-// rows are zeros.
-pub inline fn Arrivals.each_tile(self, visit: fn(Size, edit [Int])) {
-  layout = @header.layout
-  width = layout.block_size()
-  sending_order = layout.sending_order()
-  var tile = List.filled(layout.packet_count * width, 0), offsets = List.filled(@bodies.size, 0)
-  for block in 0..layout.block_count() {
-    for number, row in sending_order {
-      edit run = tile[Int(row) * width..][..width]
-      if @bodies[number] is some(body) {
-        offsets[number] += blocks.unpack(body[offsets[number]..], edit run)
-      } else {
-        run.fill(0)
-      }
+// Fills a tile with one block of columns, and a row for each packet. Lost rows are zeros. The
+// blocks have to be read in order, since `offsets` keeps each packet's place, starting from zero.
+pub inline fn Arrivals.read_tile(self, block: Size, edit offsets: [Size], edit tile: [Int]) {
+  proved require block < @header.layout.block_count(), @are_offsets(offsets, block)
+  proved require tile.size == @bodies.size * @header.layout.block_size()
+
+  claim never panics
+  claim @are_offsets(offsets, block + 1) and @is_tile(tile, block)
+
+  width = @header.layout.block_size()
+  order = @header.layout.sending_order()
+  for number, row in order {
+    invariant every other in 0..offsets.size {
+      offsets[other] == @offset_of(other, if other < number { block + 1 } else { block })
     }
 
-    visit(block, edit tile)
+    invariant every done in 0..number { row_of(tile, width, order[done]) == @run_of(done, block) }
+
+    spec before = tile
+    proof tables.row_is_slice(tile, width, order.size, row)
+    edit run = tile[Int(row) * width..Int(row) * width + width]
+    if @bodies[number] is some(body) {
+      proof packet.next_block(body, width, @header.layout.block_count(), block)
+      offsets[number] += blocks.unpack(body[offsets[number]..], edit run)
+    } else {
+      run.fill(0)
+    }
+
+    prove run == @run_of(number, block)
+    proof tables.row_is_slice(tile, width, order.size, row)
+    proof tables.other_rows_are_kept(before, tile, width, order.size, row)
   }
+}
+
+pub spec fn Arrivals.are_offsets(self, offsets: [Size], block: Int) -> Bool {
+  offsets.size == @bodies.size
+    and every number, offset in offsets { offset == @offset_of(number, block) }
+}
+
+pub spec fn Arrivals.is_tile(self, tile: [Int], block: Int) -> Bool {
+  every number, row in @header.layout.sending_order() {
+    row_of(tile, @header.layout.block_size(), row) == @run_of(number, block)
+  }
+}
+
+spec fn Arrivals.offset_of(self, number: Int, block: Int) -> Int {
+  some(some(body)) = @bodies.get(number) else return 0
+  packet.offset_of(body, @header.layout.block_size(), block)
+}
+
+pub spec fn Arrivals.run_of(self, number: Int, block: Int) -> [Int] {
+  width = @header.layout.block_size()
+  some(some(body)) = @bodies.get(number) else return zeros(width)
+  packet.run_in(body, width, block)
 }

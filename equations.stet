@@ -8,7 +8,9 @@
 // every determinant, and with up to 37 losses they're too small for that.
 
 import ./hadamard
+import ./layout { Layout, are_rows, tile_is_table }
 import ./modular { Residue }
+import ./tables
 
 // A multiple of one of the independent equations, less multiples of the earlier ones.
 type Step {
@@ -18,15 +20,31 @@ type Step {
 }
 
 pub type Equations {
+  pub readonly layout: Layout,
   pub readonly lost_rows: List<u8>,  // Ordered so that step i has its pivot at lost row i.
   steps: List<Step>,
   upper_columns: List<List<Residue>>,  // Each lost row's column of U, above its diagonal of ones.
 }
+  claim are_rows(@lost_rows, @layout.packet_count)
+  claim @steps.size <= @lost_rows.size == @upper_columns.size
+  claim every i, column in @upper_columns { column.size == min(i, @steps.size) }
+  claim every i, step in @steps {
+    step.lower.size == i and @layout.padding_rows().has(step.padding_row)
+  }
 
-pub fn Equations.new(take lost_rows: List<u8>, padding_rows: [u8]) -> Equations {
+pub fn Equations.new(take lost_rows: List<u8>, layout: Layout) -> Equations {
+  proved require are_rows(lost_rows, layout.packet_count)
+
+  claim never panics
+  claim result.layout == layout and is_permutation(result.lost_rows, old lost_rows)
+  claim result.rank() <= layout.padding_rows().size
+
   upper_columns = List.filled(lost_rows.size, List<Residue>())
-  var equations = Equations { lost_rows, steps: [], upper_columns }
-  for row in padding_rows {
+  var equations = Equations { layout, lost_rows, steps: [], upper_columns }
+  for at, row in layout.padding_rows() {
+    invariant equations.layout == layout and is_permutation(equations.lost_rows, old lost_rows)
+    invariant equations.rank() <= at
+
     if equations.is_determined() { break }
     equations.add(row)
   }
@@ -47,6 +65,9 @@ pub fn Equations.determines(self, row: u8) -> Bool {
 // Subtracts the steps so far from a row's equation. The first `rank()` items are the multiples that
 // were subtracted, and the others are what remains.
 fn Equations.eliminate(self, row: u8) -> List<Residue> {
+  claim never panics
+  claim result.size == @lost_rows.size
+
   var items = List<Residue>.filled(@lost_rows.size, 0)
   for i, lost_row in @lost_rows {
     entry: Residue = if hadamard.is_negative(row, lost_row) { modular.prime - 1 } else { 1 }
@@ -59,6 +80,12 @@ fn Equations.eliminate(self, row: u8) -> List<Residue> {
 
 // Takes a step with this row's equation, unless it follows from the earlier ones.
 fn Equations.add(edit self, padding_row: u8) {
+  proved require @layout.padding_rows().has(padding_row)
+
+  claim never panics
+  claim @layout == old @layout and is_permutation(@lost_rows, old @lost_rows)
+  claim @rank() <= (old self).rank() + 1
+
   rank = @rank()
   var items = @eliminate(padding_row)
   pivot = rank + (items[rank..].find_where(item => item != 0) else return)
@@ -68,6 +95,11 @@ fn Equations.add(edit self, padding_row: u8) {
 
   inverse_pivot = modular.inverse(items[rank])
   for i in rank + 1..items.size {
+    invariant @upper_columns.size == items.size
+    invariant every k, column in @upper_columns {
+      column.size == if rank < k < i { rank + 1 } else { min(k, rank) }
+    }
+
     @upper_columns[i].push(modular.multiply(items[i], inverse_pivot))
   }
 
@@ -77,31 +109,43 @@ fn Equations.add(edit self, padding_row: u8) {
 
 // Fills in the lost rows of tiles, all with the same factors.
 pub type Solver {
-  lost_rows: List<u8>,
-  steps: List<Step>,
+  pub readonly known: Equations,
   upper_rows: List<List<Residue>>,  // To the right of the diagonal.
 }
+  claim @known.is_determined() and @upper_rows.size == @known.rank()
+  claim every i, row in @upper_rows { row.size == @upper_rows.size - i - 1 }
 
 pub fn Equations.solver(take self) -> Solver {
   require @is_determined()
 
+  claim never panics
+  claim result.known.layout == old @layout
+
   upper_rows = List.filled_by(@rank(), i => @upper_columns[i + 1..].map(column => column[i]))
-  Solver { lost_rows: @lost_rows, steps: @steps, upper_rows }
+  Solver { known: self, upper_rows }
 }
 
 // The tile's lost rows have to be zeros.
-pub fn Solver.fill_lost_rows(self, edit tile: [Int], width: Size) {
-  count = @lost_rows.size
+pub fn Solver.fill_lost_rows(self, edit tile: [Int]) {
+  proved require tile.size == @known.layout.packet_count * @known.layout.block_size()
+
+  claim never panics
+
+  count = @known.lost_rows.size
   if count == 0 { return }
 
   // Whatever now shows in the padding is what the lost rows would have canceled.
+  width = @known.layout.block_size()
   var leftovers = copy tile
+  proof tile_is_table(@known.layout)
   hadamard.transform(edit leftovers, width)
 
   // The columns are the inner loop, since each step of one has to wait for the step before.
   var unknowns = List<Residue>.filled(width * count, 0)
-  for i, step in @steps {
+  for i, step in @known.steps {
+    proof tables.row_is_before(step.padding_row, @known.layout.packet_count, width)
     for column, leftover in leftovers[Int(step.padding_row) * width..][..width] {
+      proof tables.row_is_before(column, width, count)
       edit found = unknowns[column * count..][..=i]
       rest = modular.subtract(modular.from_int(leftover), modular.dot(step.lower, found[..i]))
       found[i] = modular.multiply(rest, step.inverse_pivot)
@@ -109,7 +153,9 @@ pub fn Solver.fill_lost_rows(self, edit tile: [Int], width: Size) {
   }
 
   for i, upper_row in reverse @upper_rows {
-    for column, edit value in tile[Int(@lost_rows[i]) * width..][..width] {
+    proof tables.row_is_before(@known.lost_rows[i], @known.layout.packet_count, width)
+    for column, edit value in tile[Int(@known.lost_rows[i]) * width..][..width] {
+      proof tables.row_is_before(column, width, count)
       edit found = unknowns[column * count..][i..count]
       found[0] = modular.subtract(found[0], modular.dot(upper_row, found[1..]))
       value = -modular.to_int(found[0])

@@ -4,10 +4,11 @@ import math
 import ./arrivals { Arrivals, DecodeError }
 import ./equations { Equations }
 import ./hadamard
-import ./layout { Layout }
+import ./layout { Layout, block_is_inside, place_has_a_sample, tile_is_table }
 import ./least_squares { Projection }
 import ./packet { Header }
 import ./signs { Signs }
+import ./tables
 
 pub data Estimate {
   samples: List<i32>,
@@ -24,27 +25,24 @@ pub data Estimate {
 
 pub fn recover(arrived: Arrivals, known: Equations) -> Estimate fails DecodeError {
   require not known.is_determined()
+  proved require known.layout == arrived.header.layout,
+    known.rank() <= known.layout.padding_rows().size
+
+  claim never panics except [no_data_rows]
 
   header = arrived.header
   layout = header.layout
   signs = Signs(header)
-  projection = Projection(known.lost_rows, layout.padding_rows(), known.rank())
+  projection = Projection(known.lost_rows, layout, known.rank())
   var rows = transformed_rows(arrived, projection, signs)
 
   // The end of the last row is padding too. It never determines a record, but it does improve one.
-  last_row = layout.data_rows().last() else panic("an empty record is always determined")
+  last_row = layout.data_rows().last() else no_data_rows()
   if layout.last_row_size() < layout.row_size and not known.determines(last_row) {
-    clear_last_row_end(
-      edit rows,
-      projection.influence_of(last_row, layout.packet_count),
-      layout,
-      signs,
-    )
+    clear_last_row_end(edit rows, projection.influence_of(last_row), layout, signs)
   }
 
-  for start in 0..rows.size by layout.row_size {
-    hadamard.transform_floats(edit rows[start..start + layout.row_size])
-  }
+  hadamard.transform_float_rows(edit rows, layout.data_row_count(), layout.row_size)
 
   // The estimate is at right angles to its error, so their energies add up to the record's. The
   // margin is far more than rounding could need.
@@ -59,24 +57,37 @@ pub fn recover(arrived: Arrivals, known: Equations) -> Estimate fails DecodeErro
   }
 }
 
+fn no_data_rows() -> never { panic("an empty record is always determined") }
+
 // Returns the data rows, scaled so that transforming each one gives its scrambled samples.
 fn transformed_rows(arrived: Arrivals, projection: Projection, signs: Signs) -> List<F64> {
+  proved require projection.layout == arrived.header.layout
+
+  claim never panics
+  claim result.size == arrived.header.layout.data_row_count() * arrived.header.layout.row_size
+
   layout = arrived.header.layout
   data_rows = layout.data_rows()
   width = layout.block_size()
   scale = 1.0 / F64(layout.padded_size())
   var rows = List.filled(data_rows.size * layout.row_size, 0.0)
-  var tile = List.filled(layout.packet_count * width, 0.0)
-  arrived.each_tile((block, edit coefficients) => {
+  proof tile_is_table(layout)
+  var tile = List.filled(layout.packet_count * width, 0.0), coefficients = List.filled(tile.size, 0)
+  var offsets = List<Size>.filled(layout.packet_count, 0)
+  for block in 0..layout.block_count() {
+    invariant arrived.are_offsets(offsets, block)
+
+    arrived.read_tile(block, edit offsets, edit coefficients)
     for i, coefficient in coefficients { tile[i] = F64(coefficient) * scale }
-    projection.fill_lost_rows(edit tile, width)
+    projection.fill_lost_rows(edit tile)
     hadamard.transform_floats(edit tile, width)
     for data_row, row in data_rows {
+      proof tables.row_is_before(row, layout.packet_count, width)
       edit run = rows[layout.block_start(data_row, block)..][..width]
       run.copy_from(tile[Int(row) * width..][..width])
       hadamard.flip_float_signs(edit run, signs.for_dealing(row, block))
     }
-  })
+  }
 
   rows
 }
@@ -84,6 +95,12 @@ fn transformed_rows(arrived: Arrivals, projection: Projection, signs: Signs) -> 
 // Makes the smallest change that turns the end of the last row into zeros, and still agrees with
 // the packets.
 fn clear_last_row_end(edit rows: [F64], influence: [F64], layout: Layout, signs: Signs) {
+  proved require layout.data_row_count() > 0, rows.size == layout.data_row_count() * layout.row_size
+  proved require influence.size == layout.packet_count
+
+  claim never panics
+
+  proof block_is_inside(layout, 0, 0)
   var excess = copy rows[rows.size - layout.row_size..]
   hadamard.transform_floats(edit excess)
   excess[..layout.last_row_size()].fill(0.0)
@@ -96,6 +113,7 @@ fn clear_last_row_end(edit rows: [F64], influence: [F64], layout: Layout, signs:
   for data_row, row in data_rows {
     factor = -influence[row] / F64(layout.row_size)
     for block in 0..layout.block_count() {
+      proof block_is_inside(layout, data_row, block)
       change.copy_from(excess[block * width..][..width])
       hadamard.flip_float_signs(edit change, signs.for_dealing(row ^ last_row, block))
       least_squares.add_multiple(
@@ -109,6 +127,11 @@ fn clear_last_row_end(edit rows: [F64], influence: [F64], layout: Layout, signs:
 
 // Every real sample fits in 32 bits, so limiting an estimate to that range only brings it closer.
 simd fn samples_of(take scrambled_rows: List<F64>, header: Header) -> List<i32> {
+  proved require scrambled_rows.size == header.layout.data_row_count() * header.layout.row_size
+
+  claim never panics
+  claim result.size == header.layout.sample_count
+
   layout = header.layout
   signs = Signs(header)
   data_rows = layout.data_rows()
@@ -120,6 +143,7 @@ simd fn samples_of(take scrambled_rows: List<F64>, header: Header) -> List<i32> 
       edit run = rows[layout.block_start(data_row, block)..][..layout.run_size(data_row, block)]
       hadamard.flip_float_signs(edit run, signs.for_samples(row, block))
       for i, value in run {
+        proof place_has_a_sample(layout, data_row, block * layout.block_size() + i)
         sample = (value + mean).round_half_even().to_int_clamped(i32.min_value(), i32.max_value())
         samples[Int(starts[i]) + data_row] = i32(sample)
       }

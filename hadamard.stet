@@ -118,6 +118,17 @@ pub simd fn transform_floats(edit values: [F64], width: Size = 1) {
   butterflies(edit values, width, float_pair)
 }
 
+pub fn transform_float_rows(edit values: [F64], row_count: Size, row_size: Size) {
+  proved require values.size == row_count * row_size, row_size.is_power_of_two()
+
+  claim never panics
+
+  for row in 0..row_count {
+    proof tables.row_is_before(row, row_count, row_size)
+    transform_floats(edit values[row * row_size..row * row_size + row_size])
+  }
+}
+
 inline fn wrapping_pair(a: Int, b: Int) -> (Int, Int) { (a +% b, a -% b) }
 
 inline fn float_pair(a: F64, b: F64) -> (F64, F64) { (a + b, a - b) }

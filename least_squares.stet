@@ -4,7 +4,8 @@
 
 import math
 import ./hadamard
-import ./layout { max_block_size }
+import ./layout { Layout, are_rows, max_block_size, tile_is_table }
+import ./tables
 
 // One equation, made orthogonal to those before it by Gram-Schmidt.
 type Step {
@@ -14,29 +15,57 @@ type Step {
 }
 
 pub type Projection {
+  pub readonly layout: Layout,
   lost_rows: List<u8>,
   steps: List<Step>,
   directions: List<List<F64>>,  // A unit vector for each step, with an item for each lost row.
 }
+  claim are_rows(@lost_rows, @layout.packet_count) and @directions.size == @steps.size
+  claim every i, step in @steps {
+    step.overlaps.size == i and step.padding_row < @layout.packet_count
+  }
+  claim every direction in @directions { direction.size == @lost_rows.size }
 
 // An equation that hasn't been used yet, less its overlaps with the directions so far.
 type Candidate { padding_row: u8, overlaps: List<F64>, rest: List<F64> }
 
+spec fn Candidate.is_after(self, step_count: Int, lost_count: Int, layout: Layout) -> Bool {
+  @overlaps.size == step_count and @rest.size == lost_count and @padding_row < layout.packet_count
+}
+
 // The rank comes from exact arithmetic, so no tolerance has to decide which equations are
 // independent. Each step takes the one with the most left, which keeps rounding errors small.
-pub fn Projection.new(take lost_rows: List<u8>, padding_rows: [u8], rank: Size) -> Projection {
-  var candidates = padding_rows.map(padding_row => {
+pub fn Projection.new(take lost_rows: List<u8>, layout: Layout, rank: Size) -> Projection {
+  proved require are_rows(lost_rows, layout.packet_count), rank <= layout.padding_rows().size
+
+  claim never panics
+  claim result.layout == layout
+
+  var candidates = layout.padding_rows().map(padding_row => {
     Candidate { padding_row, overlaps: [], rest: equation(padding_row, lost_rows) }
   })
 
   var steps = List<Step>(), directions = List<List<F64>>()
-  for _ in 0..rank {
+  for done in 0..rank {
+    invariant steps.size == done and directions.size == done
+    invariant candidates.size == layout.padding_rows().size - done
+    invariant every each in candidates { each.is_after(done, lost_rows.size, layout) }
+    invariant every i, step in steps {
+      step.overlaps.size == i and step.padding_row < layout.packet_count
+    }
+
+    invariant every earlier in directions { earlier.size == lost_rows.size }
+
     best = candidates.find_max_by(candidate => math.dot(candidate.rest, candidate.rest))
       else panic("the rank is at most the number of equations")
     Candidate { padding_row, overlaps, rest } = candidates.swap_remove(best)
     length = math.dot(rest, rest).sqrt()
     direction = rest.map(item => item / length)
-    for edit candidate in candidates {
+    for at, edit candidate in candidates {
+      invariant every i, each in candidates {
+        each.is_after(if i < at { done + 1 } else { done }, lost_rows.size, layout)
+      }
+
       candidate.overlaps.push(remove_overlap(edit candidate.rest, direction))
     }
 
@@ -44,21 +73,28 @@ pub fn Projection.new(take lost_rows: List<u8>, padding_rows: [u8], rank: Size) 
     directions.push(direction)
   }
 
-  Projection { lost_rows, steps, directions }
+  Projection { layout, lost_rows, steps, directions }
 }
 
 // The tile's lost rows have to be zeros.
-pub fn Projection.fill_lost_rows(self, edit tile: [F64], width: Size) {
+pub fn Projection.fill_lost_rows(self, edit tile: [F64]) {
+  proved require tile.size == @layout.packet_count * @layout.block_size()
+
+  claim never panics
+
   if @steps.is_empty() { return }
 
   // Whatever now shows in the padding is what the lost rows would have canceled.
+  width = @layout.block_size()
   var leftovers = copy tile
+  proof tile_is_table(@layout)
   hadamard.transform_floats(edit leftovers, width)
 
   // How far each column has to move in each direction.
   var amounts = List.filled(@steps.size, [0.0; max_block_size])
   for i, step in @steps {
     covered = weighted_sum(step.overlaps, amounts[..i], width)
+    proof tables.row_is_before(step.padding_row, @layout.packet_count, width)
     for column, leftover in leftovers[Int(step.padding_row) * width..][..width] {
       amounts[i][column] = -(leftover + covered[column]) / step.length
     }
@@ -67,17 +103,23 @@ pub fn Projection.fill_lost_rows(self, edit tile: [F64], width: Size) {
   var weights = List.filled(@steps.size, 0.0)
   for i, row in @lost_rows {
     for k, direction in @directions { weights[k] = direction[i] }
+    proof tables.row_is_before(row, @layout.packet_count, width)
     tile[Int(row) * width..][..width].copy_from(weighted_sum(weights, amounts, width)[..width])
   }
 }
 
 // If one more row's value were known, how would the estimate follow? Returns how far each row of a
 // column moves, when `row` moves by one. The padding mustn't already determine that row.
-pub fn Projection.influence_of(self, row: u8, row_count: Size) -> List<F64> {
+pub fn Projection.influence_of(self, row: u8) -> List<F64> {
+  proved require row < @layout.packet_count
+
+  claim never panics
+  claim result.size == @layout.packet_count
+
   var free = equation(row, @lost_rows)
   for direction in @directions { _ = remove_overlap(edit free, direction) }
 
-  var column = List.filled(row_count, 0.0)
+  var column = List.filled(@layout.packet_count, 0.0)
   for i, lost_row in @lost_rows { column[lost_row] = free[i] }
   hadamard.transform_floats(edit column)
   column.map(item => item / column[row])

@@ -103,11 +103,13 @@ pub type Decoded = exact(List<i32>) | estimate(Estimate)
 // Rebuilds a record from whichever of its packets arrived, in any order and with any duplicates. A
 // damaged packet counts as lost.
 pub fn decode(packets: [List<u8>]) -> Decoded fails DecodeError {
+  claim never panics except [estimate.no_data_rows]
+
   rebuild(arrivals.collect(arrivals.undamaged(packets)))
 }
 
 fn rebuild(arrived: arrivals.Arrivals) -> Decoded fails DecodeError {
-  known = Equations(arrived.lost_rows(), arrived.header.layout.padding_rows())
+  known = Equations(arrived.lost_rows(), arrived.header.layout)
   if known.is_determined() {
     :exact(exact.recover(arrived, known.solver()))
   } else {

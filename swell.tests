@@ -220,11 +220,10 @@ test "any loss within the guarantee is solved" {
   shape = layout_for(16 - spare, Options { packets: 16, spare })
   expect shape.guaranteed_losses() == guaranteed
 
-  padding_rows = shape.padding_rows()
   all_rows = shape.sending_order()
   for mask in 0..1 << 16 {
     if mask.count_ones() != guaranteed { continue }
-    expect Equations(all_rows.filter(row => (mask >> row) & 1 == 1), padding_rows).is_determined()
+    expect Equations(all_rows.filter(row => (mask >> row) & 1 == 1), shape).is_determined()
   }
 }
 
@@ -351,7 +350,7 @@ test "the guarantee holds for closely related rows" (seed: u32) {
   shape = layout_for(1 + rng.below(packets), Options { packets, spare: 0 })
   corner = u8(rng.below(packets))
   lost = shape.sending_order().sorted_by(row => row ^ corner)[..shape.guaranteed_losses()]
-  expect Equations(lost, shape.padding_rows()).is_determined()
+  expect Equations(lost, shape).is_determined()
 }
 
 // This notices a change that would stop older packets from being read, even if it's made to the
