@@ -7,9 +7,11 @@
 // record is never wrongly found to be determined. The reverse could only fail if the prime divided
 // every determinant, and with up to 37 losses they're too small for that.
 
+part proofs/factors
+
 import ./hadamard
 import ./layout { Layout, are_rows, tile_is_table }
-import ./modular { Residue }
+import ./modular { Residue, are_congruent, plain_dot, prime }
 import ./tables
 
 // A multiple of one of the independent equations, less multiples of the earlier ones.
@@ -17,13 +19,18 @@ type Step {
   padding_row: u8,
   lower: List<Residue>,  // Its row of L, without the diagonal.
   inverse_pivot: Residue,
+  pivot: ProofOnly<Residue>,
 }
+
+// An equation that followed from the steps before it, and the multiples of them that give it.
+type Skipped { padding_row: u8, multiples: List<Residue> }
 
 pub type Equations {
   pub readonly layout: Layout,
   pub readonly lost_rows: List<u8>,  // Ordered so that step i has its pivot at lost row i.
   steps: List<Step>,
   upper_columns: List<List<Residue>>,  // Each lost row's column of U, above its diagonal of ones.
+  skipped: ProofOnly<List<Skipped>> = proof_only([]),
 }
   claim are_rows(@lost_rows, @layout.packet_count)
   claim @steps.size <= @lost_rows.size == @upper_columns.size
@@ -31,19 +38,23 @@ pub type Equations {
   claim every i, step in @steps {
     step.lower.size == i and @layout.padding_rows().has(step.padding_row)
   }
+  // L times U gives each equation that has been looked at.
+  claim are_factors(@steps, @skipped, @lost_rows, @upper_columns)
 
 pub fn Equations.new(take lost_rows: List<u8>, layout: Layout) -> Equations {
   proved require are_rows(lost_rows, layout.packet_count)
 
   claim never panics
   claim result.layout == layout and is_permutation(result.lost_rows, old lost_rows)
-  claim result.rank() <= layout.padding_rows().size
+  claim result.rank() <= layout.padding_rows().size and result.is_complete()
 
   upper_columns = List.filled(lost_rows.size, List<Residue>())
+  proof unfold are_factors([], [], lost_rows, upper_columns)
   var equations = Equations { layout, lost_rows, steps: [], upper_columns }
   for at, row in layout.padding_rows() {
     invariant equations.layout == layout and is_permutation(equations.lost_rows, old lost_rows)
     invariant equations.rank() <= at
+    invariant every earlier in 0..at { equations.has_used(layout.padding_rows()[earlier]) }
 
     if equations.is_determined() { break }
     equations.add(row)
@@ -57,6 +68,15 @@ pub fn Equations.rank(self) -> Size { @steps.size }
 
 pub fn Equations.is_determined(self) -> Bool { @rank() == @lost_rows.size }
 
+// Whether every equation that could help has been looked at.
+pub spec fn Equations.is_complete(self) -> Bool {
+  @is_determined() or every row in @layout.padding_rows() { @has_used(row) }
+}
+
+spec fn Equations.has_used(self, row: u8) -> Bool {
+  @steps.any(step => step.padding_row == row) or @skipped.any(each => each.padding_row == row)
+}
+
 // Whether the equations fix the value of this row of the record, even if they don't fix them all.
 pub fn Equations.determines(self, row: u8) -> Bool {
   @eliminate(row)[@rank()..].all(item => item == 0)
@@ -67,12 +87,17 @@ pub fn Equations.determines(self, row: u8) -> Bool {
 fn Equations.eliminate(self, row: u8) -> List<Residue> {
   claim never panics
   claim result.size == @lost_rows.size
+  claim is_eliminated(result, row, @lost_rows, @upper_columns, result.size)
 
   var items = List<Residue>.filled(@lost_rows.size, 0)
   for i, lost_row in @lost_rows {
-    entry: Residue = if hadamard.is_negative(row, lost_row) { modular.prime - 1 } else { 1 }
+    invariant is_eliminated(items, row, @lost_rows, @upper_columns, i)
+
+    spec before = items
+    entry: Residue = if hadamard.is_negative(row, lost_row) { prime - 1 } else { 1 }
     column = @upper_columns[i]
     items[i] = modular.subtract(entry, modular.dot(items[..column.size], column))
+    proof one_more_eliminated(self, before, items, row, i)
   }
 
   items
@@ -85,26 +110,45 @@ fn Equations.add(edit self, padding_row: u8) {
   claim never panics
   claim @layout == old @layout and is_permutation(@lost_rows, old @lost_rows)
   claim @rank() <= (old self).rank() + 1
+  claim @has_used(padding_row) and every row: u8 {
+    if (old self).has_used(row) { @has_used(row) }
+  }
 
   rank = @rank()
   var items = @eliminate(padding_row)
-  pivot = rank + (items[rank..].find_where(item => item != 0) else return)
+  spec eliminated = items
+  offset = items[rank..].find_where(item => item != 0) else {
+    proof skip_keeps_factors(self, padding_row, items)
+    @skipped = proof_only(@skipped + [Skipped { padding_row, multiples: items[..rank] }])
+    return
+  }
+
+  pivot = rank + offset
   items.swap(rank, pivot)
   @lost_rows.swap(rank, pivot)
   @upper_columns.swap(rank, pivot)
 
+  spec columns = @upper_columns
   inverse_pivot = modular.inverse(items[rank])
   for i in rank + 1..items.size {
     invariant @upper_columns.size == items.size
     invariant every k, column in @upper_columns {
-      column.size == if rank < k < i { rank + 1 } else { min(k, rank) }
+      column
+        == if rank < k < i {
+          columns[k] + [modular.multiply(items[k], inverse_pivot)]
+        } else {
+          columns[k]
+        }
     }
 
     @upper_columns[i].push(modular.multiply(items[i], inverse_pivot))
   }
 
+  pivot_value = items[rank]
   items.truncate(rank)
-  @steps.push(Step { padding_row, lower: items, inverse_pivot })
+  step = Step { padding_row, lower: items, inverse_pivot, pivot: proof_only(pivot_value) }
+  proof step_keeps_factors(old self, eliminated, pivot, step, @lost_rows, @upper_columns)
+  @steps.push(step)
 }
 
 // Fills in the lost rows of tiles, all with the same factors.

@@ -11,6 +11,10 @@ const cached_size = 2048
 // Whether the Hadamard matrix has -1, and not 1, at this place.
 pub fn is_negative(row: u8, column: u8) -> Bool { (row & column).count_ones() % 2 == 1 }
 
+pub spec fn entry(row: u8, column: u8) -> Int {
+  if is_negative(row, column) { -1 } else { 1 }
+}
+
 // The transform as Sylvester defined it, in exact arithmetic: the sums of the two halves'
 // transforms, and then their differences.
 pub spec fn plain(values: [Int], width: Int) -> [Int] {

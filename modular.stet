@@ -1,7 +1,7 @@
 // Arithmetic modulo the prime 2^61 - 1. It's exact, its numbers don't grow, and it has room for any
 // coefficient, so a solution that's found here is the solution in integers.
 
-part proofs/modular
+part proofs/modular, proofs/dot_products
 
 pub const prime = (1 << 61) - 1
 
@@ -75,16 +75,17 @@ inline fn raise(base: Residue, exponent: Residue) -> Residue {
 
 // The dot product of the first `count` items, with nothing reduced.
 pub spec fn plain_dot(a: [Int], b: [Int], count: Int) -> Int {
-  require count <= a.size, count <= b.size
-
-  if count <= 0 { 0 } else { plain_dot(a, b, count - 1) + a[count - 1] * b[count - 1] }
+  if count <= 0 { return 0 }
+  plain_dot(a, b, count - 1) + (a.get(count - 1) else 0) * (b.get(count - 1) else 0)
 }
+
+pub spec fn are_congruent(a: Int, b: Int) -> Bool { (a - b).floor_mod(prime) == 0 }
 
 pub inline fn dot(a: [Residue], b: [Residue]) -> Residue {
   require a.size == b.size
 
   claim never panics
-  claim result == plain_dot(a, b, a.size) % prime
+  claim result == plain_dot(a, b, a.size).floor_mod(prime)
 
   var total: Residue = 0
   for start in 0..a.size by batch_size {
