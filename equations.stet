@@ -7,7 +7,7 @@
 // record is never wrongly found to be determined. The reverse could only fail if the prime divided
 // every determinant, and with up to 37 losses they're too small for that.
 
-part proofs/factors
+part proofs/factors, proofs/solutions
 
 import ./hadamard
 import ./layout { Layout, are_rows, tile_is_table }
@@ -75,6 +75,19 @@ pub spec fn Equations.is_complete(self) -> Bool {
 
 spec fn Equations.has_used(self, row: u8) -> Bool {
   @steps.any(step => step.padding_row == row) or @skipped.any(each => each.padding_row == row)
+}
+
+// Whether this change to a column of coefficients would go unnoticed, modulo the prime: it only
+// touches lost rows, and leaves the padding zero. The equations determine the record exactly if
+// every such change is zero, as `nothing_is_hidden` and `something_is_hidden` show.
+pub spec fn is_hidden(change: [Int], lost_rows: [u8], layout: Layout) -> Bool {
+  change.size == layout.packet_count
+    and (every row, value in change { value == 0 or lost_rows.has(u8(row)) })
+    and every row in layout.padding_rows() { are_congruent(hadamard.plain(change, 1)[row], 0) }
+}
+
+pub spec fn vanishes(values: [Int]) -> Bool {
+  every value in values { are_congruent(value, 0) }
 }
 
 // Whether the equations fix the value of this row of the record, even if they don't fix them all.
