@@ -27,8 +27,12 @@ pub fn recover(arrived: Arrivals, known: Equations) -> Estimate fails DecodeErro
   require not known.is_determined()
   proved require known.layout == arrived.header.layout,
     known.rank() <= known.layout.padding_rows().size
+  proved require known.is_complete()
 
-  claim never panics except [no_data_rows]
+  claim never panics
+  claim if succeeds {
+    result.samples.size == known.layout.sample_count and result.packets_lost == known.lost_rows.size
+  }
 
   header = arrived.header
   layout = header.layout
@@ -37,7 +41,8 @@ pub fn recover(arrived: Arrivals, known: Equations) -> Estimate fails DecodeErro
   var rows = transformed_rows(arrived, projection, signs)
 
   // The end of the last row is padding too. It never determines a record, but it does improve one.
-  last_row = layout.data_rows().last() else no_data_rows()
+  proof equations.guarantee_holds(known)
+  last_row = layout.data_rows().last() else panic("an empty record is always determined")
   if layout.last_row_size() < layout.row_size and not known.determines(last_row) {
     clear_last_row_end(edit rows, projection.influence_of(last_row), layout, signs)
   }
@@ -56,8 +61,6 @@ pub fn recover(arrived: Arrivals, known: Equations) -> Estimate fails DecodeErro
     packets_lost: known.lost_rows.size,
   }
 }
-
-fn no_data_rows() -> never { panic("an empty record is always determined") }
 
 // Returns the data rows, scaled so that transforming each one gives its scrambled samples.
 fn transformed_rows(arrived: Arrivals, projection: Projection, signs: Signs) -> List<F64> {

@@ -1,9 +1,9 @@
 // The fast Walsh-Hadamard transform, in natural order and without scaling, so that applying it
 // twice multiplies every value by the transform's length.
 
-part proofs/hadamard, proofs/matrix
+part proofs/hadamard, proofs/matrix, proofs/reed_muller
 
-import ./modular { plain_dot }
+import ./modular { are_congruent, plain_dot }
 import ./tables { row_of }
 
 // Rows that are no longer than this stay in the first-level cache while they're transformed.

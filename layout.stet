@@ -165,7 +165,7 @@ pub fn Layout.padding_rows(self) -> [u8] {
 // The rows that hold samples, in the order that each column is filled.
 pub fn Layout.data_rows(self) -> [u8] {
   claim result.size == @data_row_count() and are_rows(result, @packet_count)
-  claim every row in result { not @padding_rows().has(row) }
+  claim every row in 0..@packet_count { result.has(u8(row)) != @padding_rows().has(u8(row)) }
 
   @orders().by_weight[@packet_count - @data_row_count()..]
 }
@@ -184,6 +184,9 @@ pub fn Layout.sending_order(self) -> [u8] {
 // Padding that includes every row with at most t one bits makes a Reed-Muller code, which can
 // replace any 2^(t+1) - 1 rows.
 pub fn Layout.guaranteed_losses(self) -> Size {
+  claim never panics
+  claim every row in @data_rows() { result < 1 << row.count_ones() }
+
   first_data_row = @data_rows().first() else return @packet_count - 1
   (1 << first_data_row.count_ones()) - 1
 }
@@ -219,7 +222,11 @@ fn Layout.orders(self) -> read Orders {
 }
 
 fn Orders.are_sound(self, count: Int) -> Bool {
-  is_every_row(@shuffled, count) and is_every_row(@by_weight, count)
+  is_every_row(@shuffled, count)
+    and is_every_row(@by_weight, count)
+    and every j in 0..@by_weight.size {
+      every i in 0..j { @by_weight[i].count_ones() <= @by_weight[j].count_ones() }
+    }
 }
 
 fn is_every_row(rows: [u8], count: Int) -> Bool {

@@ -103,7 +103,7 @@ pub type Decoded = exact(List<i32>) | estimate(Estimate)
 // Rebuilds a record from whichever of its packets arrived, in any order and with any duplicates. A
 // damaged packet counts as lost.
 pub fn decode(packets: [List<u8>]) -> Decoded fails DecodeError {
-  claim never panics except [estimate.no_data_rows]
+  claim never panics
 
   rebuild(arrivals.collect(arrivals.undamaged(packets)))
 }

@@ -330,3 +330,24 @@ pub proof fn something_is_hidden(known: Equations) {
   unfold solved_upper(known.upper_columns, targets, last)
   prove change[known.lost_rows[last]] == 1
 }
+
+// An undetermined record has lost more than its guarantee, and isn't empty.
+pub proof fn guarantee_holds(known: Equations) {
+  require known.is_complete(), not known.is_determined()
+
+  spec layout = known.layout
+  claim known.lost_rows.size > layout.guaranteed_losses() and layout.data_row_count() > 0
+
+  something_is_hidden(known)
+  change = known.hidden_change()
+  hadamard.sparse_count(
+    change,
+    known.lost_rows,
+    items_at(change, known.lost_rows),
+    known.lost_rows.size,
+  )
+  hadamard.shows_in_light_row(change)
+  row = u8(hadamard.light_row(change))
+  prove not layout.padding_rows().has(row)
+  prove layout.data_rows().has(row)
+}
