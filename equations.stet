@@ -7,12 +7,12 @@
 // record is never wrongly found to be determined. The reverse could only fail if the prime divided
 // every determinant, and with up to 37 losses they're too small for that.
 
-part proofs/factors, proofs/solutions
+part proofs/factors, proofs/solutions, proofs/solver
 
 import ./hadamard
 import ./layout { Layout, are_rows, tile_is_table }
 import ./modular { Residue, are_congruent, plain_dot, prime }
-import ./tables
+import ./tables { column_of, row_of, zeros }
 
 // A multiple of one of the independent equations, less multiples of the earlier ones.
 type Step {
@@ -170,24 +170,27 @@ pub type Solver {
   upper_rows: List<List<Residue>>,  // To the right of the diagonal.
 }
   claim @known.is_determined() and @upper_rows.size == @known.rank()
-  claim every i, row in @upper_rows { row.size == @upper_rows.size - i - 1 }
+  claim every k, row in @upper_rows { row == upper_row(@known.upper_columns, k)[k + 1..] }
 
 pub fn Equations.solver(take self) -> Solver {
   require @is_determined()
 
   claim never panics
-  claim result.known.layout == old @layout
+  claim result.known.layout == old @layout and result.known.lost_rows == old @lost_rows
 
   upper_rows = List.filled_by(@rank(), i => @upper_columns[i + 1..].map(column => column[i]))
   Solver { known: self, upper_rows }
 }
 
-// The tile's lost rows have to be zeros.
+// The tile's lost rows have to be zeros. If it's part of a real record, this finds what they were,
+// as `fills_exactly` shows.
 pub fn Solver.fill_lost_rows(self, edit tile: [Int]) {
-  proved require tile.size == @known.layout.packet_count * @known.layout.block_size()
+  proved require @known.is_tile(tile)
 
   claim never panics
+  claim @known.is_filled(old tile, tile)
 
+  proof unfold @known.is_filled(tile, tile)
   count = @known.lost_rows.size
   if count == 0 { return }
 
@@ -197,25 +200,98 @@ pub fn Solver.fill_lost_rows(self, edit tile: [Int]) {
   proof tile_is_table(@known.layout)
   hadamard.transform(edit leftovers, width)
 
-  // The columns are the inner loop, since each step of one has to wait for the step before.
+  // The unknowns have a row for each of the tile's columns. Those are the inner loops, since each
+  // step of one has to wait for the step before.
+  proof losses_are_limited(@known)
   var unknowns = List<Residue>.filled(width * count, 0)
+  proof tables.rows_of_zeros(unknowns, count, width)
+  @solve_lower(edit unknowns, leftovers)
+  @solve_upper(edit unknowns, proof_only(leftovers))
+  @write_lost_rows(edit tile, unknowns, proof_only(leftovers))
+  proof unfold @known.is_filled(old tile, tile)
+}
+
+inline fn Solver.solve_lower(self, edit unknowns: [Residue], leftovers: [Int]) {
+  proved require @known.is_tile(leftovers), @known.is_lower_to(unknowns, leftovers, 0, 0)
+
+  claim never panics
+  claim @known.is_lower_to(unknowns, leftovers, @known.rank(), 0)
+
+  count = @known.rank()
+  width = @known.layout.block_size()
   for i, step in @known.steps {
+    invariant @known.is_lower_to(unknowns, leftovers, i, 0)
+
     proof tables.row_is_before(step.padding_row, @known.layout.packet_count, width)
     for column, leftover in leftovers[Int(step.padding_row) * width..][..width] {
-      proof tables.row_is_before(column, width, count)
-      edit found = unknowns[column * count..][..=i]
-      rest = modular.subtract(modular.from_int(leftover), modular.dot(step.lower, found[..i]))
-      found[i] = modular.multiply(rest, step.inverse_pivot)
+      invariant @known.is_lower_to(unknowns, leftovers, i, column)
+
+      spec before = unknowns
+      proof tables.row_is_slice(unknowns, count, width, column)
+      at = column * count + i
+      covered = modular.dot(step.lower, unknowns[at - i..at])
+      unknowns[at] =
+        modular.multiply(modular.subtract(modular.from_int(leftover), covered), step.inverse_pivot)
+      proof one_more_lower(@known, before, unknowns, leftovers, i, column)
     }
   }
+}
 
-  for i, upper_row in reverse @upper_rows {
-    proof tables.row_is_before(@known.lost_rows[i], @known.layout.packet_count, width)
-    for column, edit value in tile[Int(@known.lost_rows[i]) * width..][..width] {
-      proof tables.row_is_before(column, width, count)
-      edit found = unknowns[column * count..][i..count]
-      found[0] = modular.subtract(found[0], modular.dot(upper_row, found[1..]))
-      value = -modular.to_int(found[0])
+inline fn Solver.solve_upper(self, edit unknowns: [Residue], leftovers: ProofOnly<List<Int>>) {
+  proved require @known.is_lower_to(unknowns, leftovers, @known.rank(), 0)
+
+  claim never panics
+  claim @known.is_upper_to(unknowns, leftovers, 0, 0)
+
+  count = @known.rank()
+  width = @known.layout.block_size()
+  for i, row in reverse @upper_rows {
+    invariant @known.is_upper_to(unknowns, leftovers, i, 0)
+
+    for column in 0..width {
+      invariant @known.is_upper_to(unknowns, leftovers, i + 1, column)
+
+      spec before = unknowns
+      proof tables.row_is_slice(unknowns, count, width, column)
+      at = column * count + i
+      unknowns[at] =
+        modular.subtract(unknowns[at], modular.dot(row, unknowns[at + 1..at - i + count]))
+      proof one_more_upper(@known, before, unknowns, leftovers, i, column)
     }
+  }
+}
+
+inline fn Solver.write_lost_rows(
+  self,
+  edit tile: [Int],
+  unknowns: [Residue],
+  leftovers: ProofOnly<List<Int>>,
+) {
+  proved require @known.is_tile(tile), @known.is_upper_to(unknowns, leftovers, 0, 0)
+
+  claim never panics
+  claim @known.is_written_to(old tile, tile, leftovers, @known.rank())
+
+  count = @known.rank()
+  width = @known.layout.block_size()
+  for i, row in @known.lost_rows {
+    invariant @known.is_written_to(old tile, tile, leftovers, i)
+
+    spec before = tile
+    spec expected = @known.found_row(leftovers, i)
+    proof tables.row_is_slice(tile, width, @known.layout.packet_count, row)
+    start = Int(row) * width
+    for column in 0..width {
+      invariant tables.differ_only_at(before, tile, start, width)
+      invariant every done in 0..column { tile[start + done] == expected[done] }
+
+      proof tables.row_is_slice(unknowns, count, width, column)
+      prove unknowns[column * count + i] == @known.solution(leftovers, column)[i]
+      tile[start + column] = -modular.to_int(unknowns[column * count + i])
+    }
+
+    proof tables.row_is_slice(tile, width, @known.layout.packet_count, row)
+    prove row_of(tile, width, row) == expected
+    proof tables.other_rows_are_kept(before, tile, width, @known.layout.packet_count, row)
   }
 }

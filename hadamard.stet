@@ -1,10 +1,10 @@
 // The fast Walsh-Hadamard transform, in natural order and without scaling, so that applying it
 // twice multiplies every value by the transform's length.
 
-part proofs/hadamard, proofs/matrix, proofs/reed_muller
+part proofs/hadamard, proofs/matrix, proofs/columns, proofs/reed_muller
 
 import ./modular { are_congruent, plain_dot }
-import ./tables { row_of }
+import ./tables { column_of, row_of }
 
 // Rows that are no longer than this stay in the first-level cache while they're transformed.
 const cached_size = 2048

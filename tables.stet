@@ -109,3 +109,21 @@ pub proof fn rows_of_stacked(rows: [List<Int>], width: Int) {
     }
   }
 }
+
+pub spec fn column_of(values: [Int], width: Int, count: Size, column: Int) -> [Int] {
+  opaque
+
+  claim result.size == count
+  claim every row, item in result { item == (values.get(row * width + column) else 0) }
+
+  range_list(0, count).map(row => values.get(row * width + column) else 0)
+}
+
+pub proof fn row_meets_column(values: [Int], width: Int, count: Size, row: Int, column: Int) {
+  require values.size == count * width, 0 <= row < count, 0 <= column < width
+
+  claim row_of(values, width, row).size == width
+  claim row_of(values, width, row)[column] == column_of(values, width, count, column)[row]
+
+  row_is_slice(values, width, count, row)
+}

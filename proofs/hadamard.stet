@@ -259,7 +259,7 @@ proof fn wrapping_is_plain(values: [Int], width: Int) {
   }
 }
 
-proof fn is_linear(total: [Int], a: [Int], m: Int, b: [Int], n: Int, width: Int) {
+pub proof fn is_linear(total: [Int], a: [Int], m: Int, b: [Int], n: Int, width: Int) {
   require a.size == total.size, b.size == total.size
   require every i in 0..total.size { total[i] == m * a[i] + n * b[i] }
   decreases total.size
