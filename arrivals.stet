@@ -4,6 +4,7 @@
 import ./blocks
 import ./layout { are_rows }
 import ./packet { Header, Packet }
+import ./sent
 import ./tables { row_of, zeros }
 
 // The body of each packet, by its number, or none if it was lost.
@@ -91,11 +92,25 @@ spec fn copies_agree(packets: [Packet]) -> Bool {
   }
 }
 
+// Whether these samples satisfy every equation that arrived.
+pub spec fn Arrivals.agree_with(self, samples: [i32]) -> Bool {
+  layout = @header.layout
+  samples.size == layout.sample_count and every number, row in layout.sending_order() {
+    if @bodies[number] is some(body) {
+      sent.carries(body, samples, @header, row, layout.block_count())
+    }
+  }
+}
+
+// Whether these are the rows of the transformed table that no packet brought.
+pub spec fn Arrivals.lack(self, rows: [u8]) -> Bool {
+  every number, row in @header.layout.sending_order() { rows.has(row) == (@bodies[number] is none) }
+}
+
 // The rows of the transformed table that no packet brought.
 pub fn Arrivals.lost_rows(self) -> List<u8> {
-  spec order = @header.layout.sending_order()
   claim are_rows(result, @bodies.size) and result.size == @bodies.count(body => body is none)
-  claim every number, body in @bodies { result.has(order[number]) == (body is none) }
+  claim @lack(result)
 
   var lost = List<u8>()
   for number, row in @header.layout.sending_order() {

@@ -1,73 +1,170 @@
 // Undoes the encoder's steps in integers, for a record that the packets determine.
 
+part proofs/exact
+
 import ./arrivals { Arrivals, DecodeError }
 import ./equations { Solver }
-import ./hadamard
-import ./layout { place_has_a_sample, product_is_power_of_two, tile_is_table }
+import ./hadamard { flipped, plain, scaled, wrapped }
+import ./layout {
+  other_runs_are_kept, place_has_a_sample, places_differ, product_is_power_of_two, run_is_slice,
+  sample_has_a_place, tile_is_table,
+}
 import ./packet { Header }
+import ./sent
 import ./signs { Signs }
 import ./summary
-import ./tables
+import ./tables { row_of, zeros }
 
 pub fn recover(arrived: Arrivals, solver: Solver) -> List<i32> fails DecodeError {
-  proved require solver.known.layout == arrived.header.layout
+  proved require solver.known.layout == arrived.header.layout, arrived.lack(solver.known.lost_rows)
 
   claim never panics
+  claim if succeeds { summary.fingerprint(result) == arrived.header.fingerprint }
 
-  layout = arrived.header.layout
-  signs = Signs(arrived.header)
-  data_rows = layout.data_rows()
-  width = layout.block_size()
-  var rows = List.filled(data_rows.size * layout.row_size, 0)
-  proof tile_is_table(layout)
-  var tile = List.filled(layout.packet_count * width, 0)
-  var offsets = List<Size>.filled(layout.packet_count, 0)
-  for block in 0..layout.block_count() {
-    invariant arrived.are_offsets(offsets, block)
-
-    arrived.read_tile(block, edit offsets, edit tile)
-    solver.fill_lost_rows(edit tile)
-    hadamard.transform(edit tile, width)
-    for data_row, row in data_rows {
-      proof tables.row_is_before(row, layout.packet_count, width)
-      edit run = rows[layout.block_start(data_row, block)..][..width]
-      run.copy_from(tile[Int(row) * width..][..width])
-      hadamard.flip_signs(edit run, signs.for_dealing(row, block))
+  // No other record agrees with the packets, and one that does is only refused for its fingerprint.
+  claim every record: List<i32> {
+    if arrived.agree_with(record) {
+      if summary.fingerprint(record) == arrived.header.fingerprint {
+        succeeds and result == record
+      } else {
+        fails
+      }
     }
   }
 
-  samples = samples_of(rows, arrived.header)
-  if summary.fingerprint(samples) != arrived.header.fingerprint { fail :inconsistent }
+  header = arrived.header
+  var rows = transformed_rows(arrived, solver)
+  spec before = rows
+  hadamard.transform_rows(edit rows, header.layout.data_row_count(), header.layout.row_size)
+  samples = samples_of(rows, header)
+  prove every record: List<i32> {
+    if arrived.agree_with(record) { samples == record }
+  } by {
+    samples_are_restored(before, rows, samples, record, header)
+  }
+
+  if summary.fingerprint(samples) != header.fingerprint { fail :inconsistent }
   samples
 }
 
-// A real record's values divide exactly, and fit in 32 bits. Whatever forged packets give instead
-// is caught by the fingerprint, so it isn't tested for each sample.
-fn samples_of(take transformed_rows: List<Int>, header: Header) -> List<i32> {
-  proved require transformed_rows.size == header.layout.data_row_count() * header.layout.row_size
+// Returns the data rows, as they were before the columns were transformed, times the packet count.
+fn transformed_rows(arrived: Arrivals, solver: Solver) -> List<Int> {
+  spec shape = arrived.header.layout
+  proved require solver.known.layout == shape, arrived.lack(solver.known.lost_rows)
 
   claim never panics
+  claim result.size == shape.data_row_count() * shape.row_size
+  claim every record: List<i32> {
+    if arrived.agree_with(record) {
+      is_restored_to(result, record, arrived.header, shape.block_count())
+    }
+  }
+
+  layout = arrived.header.layout
+  proof tile_is_table(layout)
+  var rows = List.filled(layout.data_row_count() * layout.row_size, 0)
+  var tile = List.filled(layout.packet_count * layout.block_size(), 0)
+  var offsets = List<Size>.filled(layout.packet_count, 0)
+  for block in 0..layout.block_count() {
+    invariant arrived.are_offsets(offsets, block)
+    invariant every record: List<i32> {
+      if arrived.agree_with(record) { is_restored_to(rows, record, arrived.header, block) }
+    }
+
+    arrived.read_tile(block, edit offsets, edit tile)
+    spec kept = tile
+    solver.fill_lost_rows(edit tile)
+    spec filled = tile
+    spec before = rows
+    hadamard.transform(edit tile, layout.block_size())
+    gather(edit rows, tile, arrived.header, block)
+    prove every record: List<i32> {
+      if arrived.agree_with(record) { is_restored_to(rows, record, arrived.header, block + 1) }
+    } by {
+      tile_is_restored(arrived, solver.known, record, kept, filled, block)
+      block_is_restored(before, rows, tile, record, arrived.header, block)
+    }
+  }
+
+  rows
+}
+
+// Copies a tile's data rows to their places, and undoes the dealing.
+inline fn gather(edit rows: [Int], tile: [Int], header: Header, block: Size) {
+  spec shape = header.layout
+  proved require rows.size == shape.data_row_count() * shape.row_size, block < shape.block_count()
+  proved require tile.size == shape.packet_count * shape.block_size()
+
+  claim never panics
+  claim is_gathered_to(old rows, rows, tile, header, block, shape.data_row_count())
 
   layout = header.layout
-  var rows = transformed_rows
-  hadamard.transform_rows(edit rows, layout.data_row_count(), layout.row_size)
-
   signs = Signs(header)
-  data_rows = layout.data_rows()
-  proof product_is_power_of_two(layout.packet_count, layout.row_size)
-  scale_bits = u64(layout.padded_size()).trailing_zeros()
+  width = layout.block_size()
+  for data_row, row in layout.data_rows() {
+    invariant is_gathered_to(old rows, rows, tile, header, block, data_row)
+
+    spec before = rows
+    proof tables.row_is_slice(tile, width, layout.packet_count, row)
+    start = layout.block_start(data_row, block)
+    edit run = rows[start..start + width]
+    run.copy_from(tile[Int(row) * width..Int(row) * width + width])
+    prove run == row_of(tile, width, row)
+    hadamard.flip_signs(edit run, signs.for_dealing(row, block))
+    proof run_is_slice(layout, rows, data_row, block)
+    proof other_runs_are_kept(layout, before, rows, data_row, block)
+  }
+}
+
+fn samples_of(rows: [Int], header: Header) -> List<i32> {
+  spec shape = header.layout
+  proved require rows.size == shape.data_row_count() * shape.row_size
+
+  claim never panics
+  claim are_placed(result, rows, header, shape.row_size, 0, 0)
+
+  layout = header.layout
+  signs = Signs(header)
+  bits = scale_bits(header)
   var samples = List.filled(layout.sample_count, i32(0))
   for block in 0..layout.block_count() {
+    invariant are_placed(samples, rows, header, block * layout.block_size(), 0, 0)
+
     starts = layout.column_starts(block)
-    for data_row, row in data_rows {
-      edit run = rows[layout.block_start(data_row, block)..][..layout.run_size(data_row, block)]
-      hadamard.flip_signs(edit run, signs.for_samples(row, block))
-      for i, value in run {
+    for data_row, row in layout.data_rows() {
+      invariant are_placed(samples, rows, header, block * layout.block_size(), data_row, 0)
+
+      run_signs = signs.for_samples(row, block)
+      proof run_is_slice(layout, rows, data_row, block)
+      for i, value in rows[layout.block_start(data_row, block)..][..layout.run_size(
+        data_row, block,
+      )] {
+        invariant are_placed(samples, rows, header, block * layout.block_size(), data_row, i)
+
+        spec before = samples
         proof place_has_a_sample(layout, data_row, block * layout.block_size() + i)
-        samples[Int(starts[i]) + data_row] = i32.wrap(value >> scale_bits) +% header.mean
+        samples[Int(starts[i]) + data_row] =
+          sample_of(hadamard.flip_sign(value, run_signs, i), bits, header.mean)
+        proof one_more_placed(before, samples, rows, header, block, data_row, i)
       }
     }
   }
 
   samples
+}
+
+// A real record's values divide exactly, and fit in 32 bits. Whatever forged packets give instead
+// is caught by the fingerprint, so it isn't tested for each sample.
+inline fn sample_of(value: Int, bits: Size, mean: i32) -> i32 {
+  require bits < 64
+
+  i32.wrap(value >> bits) +% mean
+}
+
+// Transforming twice multiplies each value by two to this power.
+fn scale_bits(header: Header) -> Size {
+  claim result <= 24 and 1 << result == header.layout.padded_size()
+
+  proof product_is_power_of_two(header.layout.packet_count, header.layout.row_size)
+  header.layout.padded_size().trailing_zeros()
 }

@@ -147,7 +147,7 @@ pub simd fn flip_signs(edit values: [Int], signs: u64) {
   for i in 0..values.size { values[i] = flip_sign(values[i], signs, i) }
 }
 
-inline fn flip_sign(value: Int, signs: u64, bit: Size) -> Int {
+pub inline fn flip_sign(value: Int, signs: u64, bit: Size) -> Int {
   require bit < 64
 
   claim result == wrap(if has_bit(signs, bit) { -value } else { value })
