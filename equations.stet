@@ -47,6 +47,8 @@ pub fn Equations.new(take lost_rows: List<u8>, layout: Layout) -> Equations {
   claim never panics
   claim result.layout == layout and is_permutation(result.lost_rows, old lost_rows)
   claim result.rank() <= layout.padding_rows().size and result.is_complete()
+  claim result.is_determined() == are_determined(old lost_rows, layout)
+  claim if (old lost_rows).size <= layout.guaranteed_losses() { result.is_determined() }
 
   upper_columns = List.filled(lost_rows.size, List<Residue>())
   proof unfold are_factors([], [], lost_rows, upper_columns)
@@ -60,6 +62,8 @@ pub fn Equations.new(take lost_rows: List<u8>, layout: Layout) -> Equations {
     equations.add(row)
   }
 
+  proof rank_decides(equations, old lost_rows)
+  proof if not equations.is_determined() { guarantee_holds(equations) }
   equations
 }
 
@@ -77,9 +81,16 @@ spec fn Equations.has_used(self, row: u8) -> Bool {
   @steps.any(step => step.padding_row == row) or @skipped.any(each => each.padding_row == row)
 }
 
-// Whether this change to a column of coefficients would go unnoticed, modulo the prime: it only
-// touches lost rows, and leaves the padding zero. The equations determine the record exactly if
-// every such change is zero, as `nothing_is_hidden` and `something_is_hidden` show.
+// Whether the packets that are left determine a record, modulo the prime: no change to its lost
+// rows would go unnoticed.
+pub spec fn are_determined(lost_rows: [u8], layout: Layout) -> Bool {
+  every change: List<Int> {
+    if is_hidden(change, lost_rows, layout) { vanishes(change) }
+  }
+}
+
+// Whether this change to a column of coefficients only touches lost rows, and leaves the padding
+// zero.
 pub spec fn is_hidden(change: [Int], lost_rows: [u8], layout: Layout) -> Bool {
   change.size == layout.packet_count
     and (every row, value in change { value == 0 or lost_rows.has(u8(row)) })

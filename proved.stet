@@ -1,7 +1,99 @@
-// A law that compares two calls. This file is only here for its proof.
+// Laws that compare two calls. This file is only here for their proofs.
+
+part proofs/delivery
 
 import ./arrivals
-import ./swell
+import ./equations
+import ./layout { Layout }
+import ./packet
+import ./sent
+import ./summary
+import ./swell { Options }
+
+// When every packet arrives, the samples come back exactly.
+pub proof fn every_packet_gives_the_samples(samples: [i32], options: Options) {
+  claim if swell.encode(samples, options) returns packets {
+    swell.decode(packets) succeeds and swell.decode(packets) == :exact(samples)
+  }
+
+  if swell.encode(samples, options) returns packets {
+    prove lost_count(packets, packets) == 0
+    prove packets.has(packets[0])
+    losses_are_handled(samples, options, packets, packets)
+  }
+}
+
+// Whichever of a record's packets arrive, in any order, with duplicates and among damaged ones…
+pub proof fn losses_are_handled(
+  samples: [i32],
+  options: Options,
+  packets: [List<u8>],
+  received: [List<u8>],
+) {
+  require swell.encode(samples, options) returns encoded and encoded == packets
+  require is_delivery(received, packets)
+
+  spec plan = swell.plan(samples.size, options)
+  spec lost = lost_count(packets, received)
+  spec shape = layout_of(samples.size, options)
+
+  // If they determine the record, it comes back exactly.
+  claim if is_determined(packets, received, shape) {
+    swell.decode(received) succeeds and swell.decode(received) == :exact(samples)
+  }
+
+  // If not, it's never called exact. An estimate has every sample, and counts the losses.
+  claim if not is_determined(packets, received, shape) {
+    if swell.decode(received) returns decoded {
+      decoded is :estimate(found)
+        and found.samples.size == samples.size
+        and found.packets_lost == lost
+    }
+  }
+
+  // The plan's two numbers are right.
+  claim if lost <= plan.guaranteed_losses { is_determined(packets, received, shape) }
+  claim if lost > plan.spare { not is_determined(packets, received, shape) }
+
+  header = summary.header_for(samples, shape, options.record_id)
+  prove are_packets(packets, samples, header)
+  if arrivals.undamaged(received) returns parsed {
+    parsed_as_sent(parsed, received, packets, samples, header)
+    prove arrivals.collect(parsed) succeeds
+    if arrivals.collect(parsed) returns arrived {
+      collected_as_sent(arrived, parsed, received, packets, samples, header)
+      if arrived.lost_rows() returns rows { same_losses(arrived, rows, packets, received) }
+    }
+  }
+}
+
+// Whether at least one of the packets was received, and anything else was damaged.
+spec fn is_delivery(received: [List<u8>], packets: [List<u8>]) -> Bool {
+  (any bytes in packets { received.has(bytes) })
+    and every bytes in received { packets.has(bytes) or swell.inspect(bytes) fails _ }
+}
+
+spec fn lost_count(packets: [List<u8>], received: [List<u8>]) -> Int {
+  packets.count(bytes => not received.has(bytes))
+}
+
+spec fn is_determined(packets: [List<u8>], received: [List<u8>], shape: Layout) -> Bool {
+  equations.are_determined(lost_rows(packets, received, shape), shape)
+}
+
+spec fn lost_rows(packets: [List<u8>], received: [List<u8>], shape: Layout) -> [u8] {
+  order = shape.sending_order()
+  numbers = range_list(0, min(packets.size, order.size))
+  numbers.filter(number => not received.has(packets[number])).map(number => order[number])
+}
+
+spec fn layout_of(sample_count: Size, options: Options) -> Layout {
+  nothing = Layout { sample_count: 0, packet_count: 1, row_size: 1 }
+  count = layout.PacketCount.of(options.packets) else return nothing
+  spare = options.spare else (count / 4)
+  if not (0 <= spare < count) { return nothing }
+  layout.plan(sample_count, count, spare) else nothing
+}
 
 // Given the same packets, in any order and with any duplicates, `decode` has the same result or the
 // same failure.

@@ -61,6 +61,7 @@ pub fn plan(sample_count: Size, options: Options = Options {}) -> Plan fails Enc
 pub fn encode(samples: [i32], options: Options = Options {}) -> List<List<u8>> fails EncodeError {
   // No samples can crash the sender, and the plan says when they're refused.
   claim never panics
+  claim terminates
   claim succeeds == (plan(samples.size, options) succeeds)
 
   claim if succeeds {
@@ -85,6 +86,8 @@ pub data PacketInfo { record_id: u32, number: Int, packet_count: Int, sample_cou
 // Reads a packet's label, so that a receiver can sort packets by record and knows how many to
 // expect. It fails for exactly the packets that `decode` counts as lost.
 pub fn inspect(bytes: [u8]) -> PacketInfo fails Damage {
+  claim never panics
+
   parsed = packet.parse(bytes)
   shape = parsed.header.layout
   PacketInfo {
@@ -103,12 +106,37 @@ pub type Decoded = exact(List<i32>) | estimate(Estimate)
 // Rebuilds a record from whichever of its packets arrived, in any order and with any duplicates. A
 // damaged packet counts as lost.
 pub fn decode(packets: [List<u8>]) -> Decoded fails DecodeError {
+  // No bytes can crash the receiver, or keep it busy for ever.
   claim never panics
+  claim terminates
 
   rebuild(arrivals.collect(arrivals.undamaged(packets)))
 }
 
 fn rebuild(arrived: arrivals.Arrivals) -> Decoded fails DecodeError {
+  spec shape = arrived.header.layout
+  spec lost = arrived.lost_rows()
+  spec is_determined = equations.are_determined(lost, shape)
+  claim never panics
+  claim if succeeds { (result is :exact(_)) == is_determined }
+  claim if lost.size <= shape.guaranteed_losses() { is_determined }
+  claim if lost.size > shape.padding_rows().size { not is_determined }
+
+  // An exact record is the only one that agrees with the packets.
+  claim every record: List<i32> {
+    if is_determined and arrived.agree_with(record) {
+      if summary.fingerprint(record) == arrived.header.fingerprint {
+        succeeds and result == :exact(record)
+      } else {
+        fails
+      }
+    }
+  }
+
+  claim if succeeds and result is :estimate(found) {
+    found.samples.size == shape.sample_count and found.packets_lost == lost.size
+  }
+
   known = Equations(arrived.lost_rows(), arrived.header.layout)
   if known.is_determined() {
     :exact(exact.recover(arrived, known.solver()))

@@ -193,7 +193,7 @@ proof fn value_is_transform(known: Equations, change: [Int], row: u8) {
 }
 
 // A record is only found to be determined if no other has the same packets.
-pub proof fn nothing_is_hidden(known: Equations, change: [Int]) {
+proof fn nothing_is_hidden(known: Equations, change: [Int]) {
   require known.is_determined(), is_hidden(change, known.lost_rows, known.layout)
 
   claim vanishes(change)
@@ -254,7 +254,7 @@ spec fn Equations.free_values(self) -> [Int] {
   solved_upper(@upper_columns, tables.zeros(@lost_rows.size - 1) + [1], 0)
 }
 
-pub spec fn Equations.hidden_change(self) -> [Int] {
+spec fn Equations.hidden_change(self) -> [Int] {
   opaque
 
   claim result.size == @layout.packet_count and every value in result { 0 <= value < prime }
@@ -291,7 +291,7 @@ proof fn losses_are_limited(known: Equations) {
 }
 
 // A record is only found to be undetermined if some change to it would go unnoticed.
-pub proof fn something_is_hidden(known: Equations) {
+proof fn something_is_hidden(known: Equations) {
   require known.is_complete(), not known.is_determined()
 
   spec change = known.hidden_change()
@@ -329,6 +329,32 @@ pub proof fn something_is_hidden(known: Equations) {
   later_values_stay(known.upper_columns, targets, last)
   unfold solved_upper(known.upper_columns, targets, last)
   prove change[known.lost_rows[last]] == 1
+}
+
+pub proof fn only_rows_matter(a: [u8], b: [u8], layout: Layout) {
+  require every row in 0..layout.packet_count { a.has(u8(row)) == b.has(u8(row)) }
+
+  claim are_determined(a, layout) == are_determined(b, layout)
+
+  prove every change: List<Int> { is_hidden(change, a, layout) == is_hidden(change, b, layout) }
+}
+
+proof fn rank_decides(known: Equations, lost_rows: [u8]) {
+  require known.is_complete(), is_permutation(known.lost_rows, lost_rows)
+
+  claim known.is_determined() == are_determined(lost_rows, known.layout)
+
+  only_rows_matter(known.lost_rows, lost_rows, known.layout)
+  if known.is_determined() {
+    prove every change: List<Int> {
+      if is_hidden(change, known.lost_rows, known.layout) { vanishes(change) }
+    } by {
+      nothing_is_hidden(known, change)
+    }
+  } else {
+    something_is_hidden(known)
+    prove not are_determined(known.lost_rows, known.layout)
+  }
 }
 
 // An undetermined record has lost more than its guarantee, and isn't empty.
