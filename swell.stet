@@ -49,6 +49,17 @@ pub data Plan {
 pub fn plan(sample_count: Size, options: Options = Options {}) -> Plan fails EncodeError {
   claim never panics
 
+  // It only refuses what README.md rules out, and leaves at least the padding that was asked for.
+  spec count = options.packets
+  spec asked = options.spare else (count / 4)
+  claim succeeds
+    == (count <= 256
+      and count.is_power_of_two()
+      and 0 <= asked < count
+      and sample_count * count <= (count - asked) * (1 << 24))
+
+  claim if succeeds { asked <= result.spare <= count }
+
   shape = layout_for(sample_count, options)
   Plan {
     spare: shape.packet_count - shape.data_row_count(),
