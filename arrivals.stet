@@ -114,8 +114,6 @@ pub fn Arrivals.lost_rows(self) -> List<u8> {
 
   var lost = List<u8>()
   for number, row in @header.layout.sending_order() {
-    invariant are_rows(lost, @bodies.size)
-      and lost.size == @bodies[..number].count(body => body is none)
     invariant every other, body in @bodies {
       lost.has(@header.layout.sending_order()[other]) == (other < number and body is none)
     }
@@ -145,7 +143,6 @@ pub inline fn Arrivals.read_tile(self, block: Size, edit offsets: [Size], edit t
     invariant every done in 0..number { row_of(tile, width, order[done]) == @run_of(done, block) }
 
     spec before = tile
-    proof tables.row_is_slice(tile, width, order.size, row)
     edit run = tile[Int(row) * width..Int(row) * width + width]
     if @bodies[number] is some(body) {
       proof packet.next_block(body, width, @header.layout.block_count(), block)

@@ -92,20 +92,19 @@ pub simd fn pack(values: [Int], edit output: List<u8>) {
   buffer[0] = u8(width)
   for i, value in values {
     invariant buffer[0] == width and pending == unfinished_bits(buffer, i * width)
+
+    // A store overlaps the earlier fields, but doesn't change them.
     invariant every j in 0..i { has_field(buffer, j * width, width, values[j]) }
 
     spec before = buffer
-    proof tables.row_is_before(i, max_block_size, width)
     put_field(edit buffer, edit pending, i * width, width, value)
     proof fields_are_kept(before, buffer, values[..i], width)
   }
 
   size = packed_size(values.size, width)
-  proof unfold holds(buffer, values)
   proof only_block_matters(buffer, buffer[..size], values)
   proof has_one_reading(buffer[..size], values)
   output.extend(buffer[..size])
-  prove output[old output.size..] == buffer[..size]
 }
 
 inline fn width_needed(values: [Int]) -> Width {
@@ -115,12 +114,7 @@ inline fn width_needed(values: [Int]) -> Width {
   claim every value in values { fits(value, result) }
 
   var magnitudes = u64(0)
-  for at, value in values {
-    invariant magnitudes < 1 << (max_width - 1)
-    invariant every earlier in values[..at] { -Int(magnitudes) - 1 <= earlier <= magnitudes }
-
-    magnitudes = with_magnitude(magnitudes, value)
-  }
+  for value in values { magnitudes = with_magnitude(magnitudes, value) }
 
   width = magnitudes.bit_width() + 1
   if width > max_width {
@@ -189,12 +183,10 @@ pub simd fn unpack(bytes: [u8], edit values: [Int]) -> Size {
     invariant every j in 0..i { has_field(buffer, j * width, width, values[j]) }
 
     first_bit = i * width
-    proof tables.row_is_before(i, max_block_size, width)
     values[i] = field_of(buffer.load_le64(1 + first_bit / 8), first_bit % 8, width)
     proof loaded_field(buffer, first_bit, width)
   }
 
-  proof unfold holds(buffer, values)
   proof only_block_matters(buffer, bytes, values)
   proof has_one_reading(bytes, values)
   size

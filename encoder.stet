@@ -30,29 +30,21 @@ pub fn encode(samples: [i32], layout: Layout, record_id: u32) -> List<List<u8>> 
   header = summary.header_for(samples, layout, record_id)
   rows = transformed_rows(samples, header)
   var packets = List.filled_by(layout.packet_count, number => packet.begin(header, u8(number)))
-  prove every number, bytes in packets { is_draft(bytes, samples, header, u8(number), 0) } by {
-    first_draft(bytes, samples, header, u8(number))
-  }
+  prove every number, bytes in packets { is_draft(bytes, samples, header, u8(number), 0) }
 
   proof tile_is_table(layout)
   var tile = List.filled(layout.packet_count * layout.block_size(), 0)
   for block in 0..layout.block_count() {
-    invariant packets.size == layout.packet_count
     invariant every number, bytes in packets { is_draft(bytes, samples, header, u8(number), block) }
 
     deal(edit tile, rows, header, block, proof_only(samples))
     proof sent.coefficients_fit(samples, header, block)
-    proof hadamard.does_not_wrap(sent.coefficients(samples, header, block), (1 << 56) - 1)
     hadamard.transform(edit tile, layout.block_size())
     append_tile(edit packets, tile, header, block, proof_only(samples))
   }
 
   for number in 0..packets.size {
-    invariant packets.size == layout.packet_count
     invariant every done in 0..number { sent.is_packet(packets[done], samples, header, u8(done)) }
-    invariant every left in number..packets.size {
-      is_draft(packets[left], samples, header, u8(left), layout.block_count())
-    }
 
     spec draft = packets[number]
     packet.seal(edit packets[number])
@@ -71,7 +63,6 @@ fn transformed_rows(samples: [i32], header: Header) -> List<Int> {
 
   layout = header.layout
   var rows = List.filled(layout.data_row_count() * layout.row_size, 0)
-  proof nothing_is_scrambled(rows, samples, header)
   for block in 0..layout.block_count() {
     invariant is_scrambled_to(rows, samples, header, block, 0)
 
@@ -90,7 +81,6 @@ fn transformed_rows(samples: [i32], header: Header) -> List<Int> {
         data_row,
         block,
       )
-      proof run_is_slice(layout, rows, data_row, block)
       proof other_runs_are_kept(layout, before, rows, data_row, block)
     }
   }
@@ -160,22 +150,11 @@ inline fn deal(
   tile.fill(0)
   proof tables.rows_of_zeros(tile, width, layout.packet_count)
   for data_row, row in data_rows {
-    invariant every done in 0..data_row {
-      row_of(tile, width, data_rows[done])
-        == sent.dealt_run(samples, header, data_rows[done], block)
-    }
-
-    invariant every other in 0..layout.packet_count {
-      data_rows.has(u8(other)) or row_of(tile, width, other) == zeros(width)
-    }
-
     spec before = tile
-    proof tables.row_is_slice(tile, width, layout.packet_count, row)
     proof run_is_dealt(rows, samples, header, data_row, block)
     start = layout.block_start(data_row, block)
     edit run = tile[Int(row) * width..Int(row) * width + width]
     run.copy_from(rows[start..start + width])
-    prove run == rows[start..start + width]
     hadamard.flip_signs(edit run, signs.for_dealing(row, block))
     prove run == sent.dealt_run(samples, header, row, block)
     proof tables.row_is_slice(tile, width, layout.packet_count, row)
@@ -206,10 +185,6 @@ inline fn append_tile(
   for number, row in header.layout.sending_order() {
     invariant every done in 0..number {
       is_draft(packets[done], samples, header, u8(done), block + 1)
-    }
-
-    invariant every left in number..packets.size {
-      is_draft(packets[left], samples, header, u8(left), block)
     }
 
     spec draft = packets[number]

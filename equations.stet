@@ -54,8 +54,9 @@ pub fn Equations.new(take lost_rows: List<u8>, layout: Layout) -> Equations {
   proof unfold are_factors([], [], lost_rows, upper_columns)
   var equations = Equations { layout, lost_rows, steps: [], upper_columns }
   for at, row in layout.padding_rows() {
-    invariant equations.layout == layout and is_permutation(equations.lost_rows, old lost_rows)
     invariant equations.rank() <= at
+
+    // No equation is passed over, so a rank that stays low means that the record is undetermined.
     invariant every earlier in 0..at { equations.has_used(layout.padding_rows()[earlier]) }
 
     if equations.is_determined() { break }
@@ -115,8 +116,6 @@ fn Equations.eliminate(self, row: u8) -> List<Residue> {
 
   var items = List<Residue>.filled(@lost_rows.size, 0)
   for i, lost_row in @lost_rows {
-    invariant is_eliminated(items, row, @lost_rows, @upper_columns, i)
-
     spec before = items
     entry: Residue = if hadamard.is_negative(row, lost_row) { prime - 1 } else { 1 }
     column = @upper_columns[i]
@@ -201,7 +200,6 @@ pub fn Solver.fill_lost_rows(self, edit tile: [Int]) {
   claim never panics
   claim @known.is_filled(old tile, tile)
 
-  proof unfold @known.is_filled(tile, tile)
   count = @known.lost_rows.size
   if count == 0 { return }
 
@@ -219,7 +217,6 @@ pub fn Solver.fill_lost_rows(self, edit tile: [Int]) {
   @solve_lower(edit unknowns, leftovers)
   @solve_upper(edit unknowns, proof_only(leftovers))
   @write_lost_rows(edit tile, unknowns, proof_only(leftovers))
-  proof unfold @known.is_filled(old tile, tile)
 }
 
 inline fn Solver.solve_lower(self, edit unknowns: [Residue], leftovers: [Int]) {
@@ -238,7 +235,6 @@ inline fn Solver.solve_lower(self, edit unknowns: [Residue], leftovers: [Int]) {
       invariant @known.is_lower_to(unknowns, leftovers, i, column)
 
       spec before = unknowns
-      proof tables.row_is_slice(unknowns, count, width, column)
       at = column * count + i
       covered = modular.dot(step.lower, unknowns[at - i..at])
       unknowns[at] =
@@ -260,10 +256,10 @@ inline fn Solver.solve_upper(self, edit unknowns: [Residue], leftovers: ProofOnl
     invariant @known.is_upper_to(unknowns, leftovers, i, 0)
 
     for column in 0..width {
+      // The columns before this one have had row i's step.
       invariant @known.is_upper_to(unknowns, leftovers, i + 1, column)
 
       spec before = unknowns
-      proof tables.row_is_slice(unknowns, count, width, column)
       at = column * count + i
       unknowns[at] =
         modular.subtract(unknowns[at], modular.dot(row, unknowns[at + 1..at - i + count]))
@@ -286,23 +282,17 @@ inline fn Solver.write_lost_rows(
   count = @known.rank()
   width = @known.layout.block_size()
   for i, row in @known.lost_rows {
-    invariant @known.is_written_to(old tile, tile, leftovers, i)
-
     spec before = tile
     spec expected = @known.found_row(leftovers, i)
-    proof tables.row_is_slice(tile, width, @known.layout.packet_count, row)
     start = Int(row) * width
     for column in 0..width {
-      invariant tables.differ_only_at(before, tile, start, width)
       invariant every done in 0..column { tile[start + done] == expected[done] }
 
       proof tables.row_is_slice(unknowns, count, width, column)
-      prove unknowns[column * count + i] == @known.solution(leftovers, column)[i]
       tile[start + column] = -modular.to_int(unknowns[column * count + i])
     }
 
     proof tables.row_is_slice(tile, width, @known.layout.packet_count, row)
-    prove row_of(tile, width, row) == expected
     proof tables.other_rows_are_kept(before, tile, width, @known.layout.packet_count, row)
   }
 }

@@ -78,8 +78,6 @@ fn transformed_rows(arrived: Arrivals, projection: Projection, signs: Signs) -> 
   var tile = List.filled(layout.packet_count * width, 0.0), coefficients = List.filled(tile.size, 0)
   var offsets = List<Size>.filled(layout.packet_count, 0)
   for block in 0..layout.block_count() {
-    invariant arrived.are_offsets(offsets, block)
-
     arrived.read_tile(block, edit offsets, edit coefficients)
     for i, coefficient in coefficients { tile[i] = F64(coefficient) * scale }
     projection.fill_lost_rows(edit tile)
@@ -103,7 +101,6 @@ fn clear_last_row_end(edit rows: [F64], influence: [F64], layout: Layout, signs:
 
   claim never panics
 
-  proof block_is_inside(layout, 0, 0)
   var excess = copy rows[rows.size - layout.row_size..]
   hadamard.transform_floats(edit excess)
   excess[..layout.last_row_size()].fill(0.0)
@@ -116,7 +113,6 @@ fn clear_last_row_end(edit rows: [F64], influence: [F64], layout: Layout, signs:
   for data_row, row in data_rows {
     factor = -influence[row] / F64(layout.row_size)
     for block in 0..layout.block_count() {
-      proof block_is_inside(layout, data_row, block)
       change.copy_from(excess[block * width..][..width])
       hadamard.flip_float_signs(edit change, signs.for_dealing(row ^ last_row, block))
       least_squares.add_multiple(

@@ -66,7 +66,6 @@ fn transformed_rows(arrived: Arrivals, solver: Solver) -> List<Int> {
   var tile = List.filled(layout.packet_count * layout.block_size(), 0)
   var offsets = List<Size>.filled(layout.packet_count, 0)
   for block in 0..layout.block_count() {
-    invariant arrived.are_offsets(offsets, block)
     invariant every record: List<i32> {
       if arrived.agree_with(record) { is_restored_to(rows, record, arrived.header, block) }
     }
@@ -105,7 +104,6 @@ inline fn gather(edit rows: [Int], tile: [Int], header: Header, block: Size) {
     invariant is_gathered_to(old rows, rows, tile, header, block, data_row)
 
     spec before = rows
-    proof tables.row_is_slice(tile, width, layout.packet_count, row)
     start = layout.block_start(data_row, block)
     edit run = rows[start..start + width]
     run.copy_from(tile[Int(row) * width..Int(row) * width + width])

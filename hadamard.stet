@@ -110,7 +110,6 @@ pub fn transform_rows(edit values: [Int], row_count: Size, row_size: Size) {
     spec before = values
     proof tables.row_is_slice(values, row_size, row_count, row)
     transform(edit values[row * row_size..row * row_size + row_size])
-    proof tables.row_is_slice(values, row_size, row_count, row)
     proof tables.other_rows_are_kept(before, values, row_size, row_count, row)
   }
 }
@@ -129,7 +128,6 @@ pub fn transform_float_rows(edit values: [F64], row_count: Size, row_size: Size)
   claim never panics
 
   for row in 0..row_count {
-    proof tables.row_is_before(row, row_count, row_size)
     transform_floats(edit values[row * row_size..row * row_size + row_size])
   }
 }
@@ -154,7 +152,6 @@ pub inline fn flip_sign(value: Int, signs: u64, bit: Size) -> Int {
 
   mask = Int.wrap(signs <<% (63 - bit)) >> 63
   prove mask == if has_bit(signs, bit) { -1 } else { 0 } by bits
-  prove value ^ mask == if mask == 0 { value } else { -1 - value } by bits
   (value ^ mask) -% mask
 }
 
@@ -177,10 +174,8 @@ inline fn butterflies<T: Plain>(edit values: [T], width: Size, pair: fn(T, T) ->
   proof table_divides(values.size, piece_size)
   for start in 0..values.size by piece_size {
     invariant start % piece_size == 0 and start <= values.size
-    invariant is_done_to(values, old values, start, piece_size, width, pair)
 
     spec before = values
-    proof next_multiple(start, values.size, piece_size)
     transform_piece(edit values[start..start + piece_size], width, pair)
     proof one_more_group(before, values, old values, start, piece_size, width, pair)
   }
@@ -196,7 +191,6 @@ inline fn transform_piece<T: Plain>(edit piece: [T], width: Size, pair: fn(T, T)
   claim identical(piece, whole(old piece, width, pair))
 
   if width == 1 and piece.size >= 4 {
-    proof table_divides(piece.size, 4)
     neighbors(edit piece, pair)
     proof finish_groups(piece, old piece, 4, 1, pair)
     passes(edit piece, 4, pair)
@@ -219,7 +213,6 @@ inline fn neighbors<T: Plain>(edit values: [T], pair: fn(T, T) -> (T, T)) {
     (values[at], values[at + 1], values[at + 2], values[at + 3]) =
       four_point(values[at], values[at + 1], values[at + 2], values[at + 3], pair)
     proof four_runs_are_whole(before[at..at + 4], values[at..at + 4], 1, pair)
-    proof one_more_group(before, values, old values, at, 4, 1, pair)
   }
 }
 
@@ -233,25 +226,22 @@ inline fn passes<T: Plain>(edit values: [T], first_stride: Size, pair: fn(T, T) 
 
   var stride = first_stride
   while 4 * stride <= values.size {
-    // What's left to do is the transform of a table with longer rows.
     invariant 0 < stride <= values.size and is_table(values.size, stride)
+
+    // What's left to do is the transform of a table with longer rows.
     invariant identical(whole(values, stride, pair), whole(old values, first_stride, pair))
 
     spec before = values
     proof table_divides(values.size, stride)
-    proof table_divides(values.size, 4 * stride)
     one_pass(edit values, stride, pair)
     proof finish_groups(values, before, 4 * stride, stride, pair)
     stride *= 4
   }
 
   spec before = values
-  proof table_divides(values.size, stride)
   if stride < values.size {
     two_runs(edit values[..stride], edit values[stride..], pair)
     proof two_runs_are_whole(before, values, stride, pair)
-  } else {
-    proof unfold whole(values, stride, pair)
   }
 }
 
@@ -263,7 +253,7 @@ inline fn one_pass<T: Plain>(edit values: [T], stride: Size, pair: fn(T, T) -> (
   claim is_done_to(values, old values, values.size, 4 * stride, stride, pair)
 
   for a in 0..values.size by 4 * stride {
-    invariant a % (4 * stride) == 0 and a <= values.size
+    // Each group of four runs becomes its own transform.
     invariant is_done_to(values, old values, a, 4 * stride, stride, pair)
 
     spec before = values

@@ -45,9 +45,6 @@ pub fn plan(sample_count: Size, packet_count: PacketCount, spare: Size) -> Layou
 
   var row_size = 1
   while (packet_count - spare) * row_size < sample_count {
-    invariant row_size.is_power_of_two() and packet_count * row_size <= max_padded_size
-    invariant row_size == 1 or 2 * sample_count > (packet_count - spare) * row_size
-
     proof doubling(packet_count, row_size)
     row_size *= 2
     if packet_count * row_size > max_padded_size { return none }
@@ -74,7 +71,6 @@ pub fn Layout.block_size(self) -> Size {
 pub fn Layout.block_count(self) -> Size {
   claim 1 <= result <= @row_size and result * @block_size() == @row_size
 
-  proof if @row_size > max_block_size { prove @row_size % max_block_size == 0 by bits }
   @row_size / @block_size()
 }
 
@@ -114,10 +110,7 @@ pub inline fn Layout.column_starts(self, block: Size) -> [u32; max_block_size] {
   last_row_size = @last_row_size()
   proof block_is_inside(self, 0, block)
   for i in 0..@block_size() {
-    invariant every k in 0..i { starts[k] == @column_start(first_column + k) }
-
     column = first_column + i
-    proof unfold @column_start(column)
     prove 0 <= column * full_rows <= @row_size * full_rows
     starts[i] = u32(column * full_rows + min(column, last_row_size))
   }
@@ -140,7 +133,6 @@ pub fn Layout.run_size(self, data_row: Size, block: Size) -> Size {
     (i < result) == @has_sample(data_row, block * @block_size() + i)
   }
 
-  proof block_is_inside(self, data_row, block)
   (@sample_count - @block_start(data_row, block)).clamp(0, @block_size())
 }
 
@@ -151,7 +143,6 @@ pub fn Layout.block_start(self, data_row: Size, block: Size) -> Size {
   claim never panics
   claim result + @block_size() <= @data_row_count() * @row_size
 
-  proof block_is_inside(self, data_row, block)
   data_row * @row_size + block * @block_size()
 }
 

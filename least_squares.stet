@@ -48,13 +48,7 @@ pub fn Projection.new(take lost_rows: List<u8>, layout: Layout, rank: Size) -> P
   var steps = List<Step>(), directions = List<List<F64>>()
   for done in 0..rank {
     invariant steps.size == done and directions.size == done
-    invariant candidates.size == layout.padding_rows().size - done
     invariant every each in candidates { each.is_after(done, lost_rows.size, layout) }
-    invariant every i, step in steps {
-      step.overlaps.size == i and step.padding_row < layout.packet_count
-    }
-
-    invariant every earlier in directions { earlier.size == lost_rows.size }
 
     best = candidates.find_max_by(candidate => math.dot(candidate.rest, candidate.rest))
       else panic("the rank is at most the number of equations")

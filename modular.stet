@@ -42,7 +42,6 @@ pub fn inverse(value: Residue) -> Residue {
   claim value * result % prime == 1
 
   proof fermat(value)
-  proof product_of_powers(value, 1, prime - 2)
   raise(value, prime - 2)
 }
 
@@ -89,7 +88,6 @@ pub inline fn dot(a: [Residue], b: [Residue]) -> Residue {
 
   var total: Residue = 0
   for start in 0..a.size by batch_size {
-    invariant plain_dot(a, b, min(start, a.size)) >= 0
     invariant total == plain_dot(a, b, min(start, a.size)) % prime
 
     var sum = i128(total)

@@ -208,14 +208,11 @@ fn is_whole_row(body: [u8], layout: Layout) -> Bool {
   claim result == is_row(body, layout)
 
   spec block_size = layout.block_size()
-  proof unfold has_blocks(body, block_size, layout.block_count())
   var rest = body
   for block in 0..layout.block_count() {
     invariant rest == body[offset_of(body, block_size, block)..]
     invariant every earlier in 0..block { is_block_at(body, block_size, earlier) }
 
-    proof unfold offset_of(body, block_size, block + 1)
-    prove is_block_at(body, block_size, block) == (blocks.size_of(rest, block_size) > 0)
     size = blocks.measure(rest, layout.block_size()) else return false
     rest = rest[size..]
   }

@@ -18,7 +18,6 @@ pub proof fn every_packet_gives_the_samples(samples: [i32], options: Options) {
 
   if swell.encode(samples, options) returns packets {
     prove lost_count(packets, packets) == 0
-    prove packets.has(packets[0])
     losses_are_handled(samples, options, packets, packets)
   }
 }

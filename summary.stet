@@ -40,11 +40,7 @@ simd fn mean_of(samples: [i32]) -> i32 {
 
   if samples.is_empty() { return 0 }
   var total = 0
-  for i, sample in samples {
-    invariant i * i32.min_value() <= total <= i * i32.max_value()
-
-    total += sample
-  }
+  for sample in samples { total += sample }
 
   i32(total.floor_div(samples.size))
 }

@@ -41,9 +41,6 @@ pub proof fn row_is_slice(values: [Int], width: Int, count: Int, row: Int) {
 
   claim 0 <= row * width and row * width + width <= values.size
   claim row_of(values, width, row) == values[row * width..row * width + width]
-
-  row_is_before(row, count, width)
-  unfold row_of(values, width, row)
 }
 
 pub proof fn other_rows_are_kept(before: [Int], after: [Int], width: Int, count: Int, row: Int) {
@@ -52,11 +49,6 @@ pub proof fn other_rows_are_kept(before: [Int], after: [Int], width: Int, count:
 
   claim every other in 0..count {
     other == row or row_of(after, width, other) == row_of(before, width, other)
-  } by {
-    row_is_slice(before, width, count, other)
-    row_is_slice(after, width, count, other)
-    if other < row { row_is_before(other, row, width) }
-    if row < other { row_is_before(row, other, width) }
   }
 }
 
@@ -65,10 +57,6 @@ pub proof fn item_is_in_a_row(values: [Int], width: Int, count: Int, at: Int) {
 
   claim 0 <= at / width < count and row_of(values, width, at / width).size == width
   claim values[at] == row_of(values, width, at / width)[at % width]
-
-  prove at / width < count
-
-  row_is_slice(values, width, count, at / width)
 }
 
 pub proof fn rows_decide_table(a: [Int], b: [Int], width: Int, count: Int) {
@@ -77,18 +65,13 @@ pub proof fn rows_decide_table(a: [Int], b: [Int], width: Int, count: Int) {
 
   claim a == b
 
-  prove every at in 0..a.size { a[at] == b[at] } by {
-    item_is_in_a_row(a, width, count, at)
-    item_is_in_a_row(b, width, count, at)
-  }
+  prove every at in 0..a.size { a[at] == b[at] } by { item_is_in_a_row(a, width, count, at) }
 }
 
 pub proof fn rows_of_zeros(values: [Int], width: Int, count: Int) {
   require width >= 0, values.size == count * width, every value in values { value == 0 }
 
-  claim every row in 0..count { row_of(values, width, row) == zeros(width) } by {
-    row_is_slice(values, width, count, row)
-  }
+  claim every row in 0..count { row_of(values, width, row) == zeros(width) }
 }
 
 pub proof fn rows_of_stacked(rows: [List<Int>], width: Int) {
@@ -98,15 +81,9 @@ pub proof fn rows_of_stacked(rows: [List<Int>], width: Int) {
   claim stacked(rows).size == rows.size * width
   claim every row in 0..rows.size { row_of(stacked(rows), width, row) == rows[row] }
 
-  unfold stacked(rows)
   if rows.size > 0 {
     last = rows.size - 1
     rows_of_stacked(rows[..last], width)
-    prove stacked(rows).size == rows.size * width
-    prove every row in 0..rows.size { row_of(stacked(rows), width, row) == rows[row] } by {
-      row_is_slice(stacked(rows), width, rows.size, row)
-      if row < last { row_is_slice(stacked(rows[..last]), width, last, row) }
-    }
   }
 }
 
@@ -124,6 +101,4 @@ pub proof fn row_meets_column(values: [Int], width: Int, count: Size, row: Int, 
 
   claim row_of(values, width, row).size == width
   claim row_of(values, width, row)[column] == column_of(values, width, count, column)[row]
-
-  row_is_slice(values, width, count, row)
 }

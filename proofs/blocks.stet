@@ -21,8 +21,6 @@ proof fn word_has_bytes(bytes: [u8], at: Size) {
   require at + 8 <= bytes.size
 
   claim every i in 0..8 { bytes[at + i] == byte_of(bytes.load_le64(at), i) }
-
-  prove every i in 0..8 { bytes[at + i] == byte_of(bytes.load_le64(at), i) } by { cases i }
 }
 
 proof fn word_has_bit(bytes: [u8], byte: Size, k: Int) {
@@ -30,7 +28,6 @@ proof fn word_has_bit(bytes: [u8], byte: Size, k: Int) {
 
   claim bit_at(bytes, 8 * byte + k) == has_bit(bytes.load_le64(1 + byte), k)
 
-  word_has_bytes(bytes, 1 + byte)
   bit_of_byte(bytes.load_le64(1 + byte), k)
 }
 
@@ -48,13 +45,10 @@ proof fn loaded_field(bytes: [u8], first_bit: Size, width: Width) {
   spec value = field_of(word, first_bit % 8, width)
   claim has_field(bytes, first_bit, width, value)
 
-  bit_of_field(word, first_bit % 8, width, 0)
   prove every k in 0..width { bit_at(bytes, first_bit + k) == has_bit(u64.wrap(value), k) } by {
     word_has_bit(bytes, first_bit / 8, first_bit % 8 + k)
     bit_of_field(word, first_bit % 8, width, k)
   }
-
-  unfold has_field(bytes, first_bit, width, value)
 }
 
 proof fn word_with_field(earlier: u8, offset: Size, width: Width, value: Int) {
@@ -93,10 +87,6 @@ proof fn stored_field(
   word_with_field(before[at], first_bit % 8, width, value)
   word_has_bytes(after, at)
   loaded_field(after, first_bit, width)
-  prove after[at] == byte_of(word, 0)
-  end = first_bit % 8 + width
-  prove (first_bit + width) / 8 == first_bit / 8 + end / 8 and (first_bit + width) % 8 == end % 8
-  if end < 64 { prove after[at + end / 8] == byte_of(word, end / 8) }
 }
 
 proof fn fields_are_kept(before: [u8], after: [u8], values: [Int], width: Width) {
@@ -105,11 +95,7 @@ proof fn fields_are_kept(before: [u8], after: [u8], values: [Int], width: Width)
     bit_at(after, position) == bit_at(before, position)
   }
 
-  claim every j in 0..values.size { has_field(after, j * width, width, values[j]) } by {
-    tables.row_is_before(j, values.size, width)
-    unfold has_field(before, j * width, width, values[j])
-    unfold has_field(after, j * width, width, values[j])
-  }
+  claim every j in 0..values.size { has_field(after, j * width, width, values[j]) }
 }
 
 proof fn only_block_matters(bytes: [u8], other: [u8], values: [Int]) {
@@ -120,15 +106,6 @@ proof fn only_block_matters(bytes: [u8], other: [u8], values: [Int]) {
   require size <= other.size, bytes[..size] == other[..size]
 
   claim holds(other, values)
-
-  unfold holds(bytes, values)
-  unfold holds(other, values)
-  prove other[0] == bytes[0]
-  prove every position in 0..values.size * bytes[0] {
-    bit_at(other, position) == bit_at(bytes, position)
-  }
-
-  fields_are_kept(bytes, other, values, bytes[0])
 }
 
 proof fn bits_decide_field(a: Int, b: Int, width: Width) {
@@ -137,11 +114,7 @@ proof fn bits_decide_field(a: Int, b: Int, width: Width) {
 
   claim a == b
 
-  lowest = (u64.wrap(a) ^ u64.wrap(b)).trailing_zeros()
   lowest_difference(a, b, width)
-  if a != b {
-    prove has_bit(u64.wrap(a), lowest) == has_bit(u64.wrap(b), lowest)
-  }
 }
 
 proof fn lowest_difference(a: Int, b: Int, width: Width) {
@@ -157,8 +130,6 @@ proof fn readings_agree(bytes: [u8], a: [Int], b: [Int]) {
 
   claim a == b
 
-  unfold holds(bytes, a)
-  unfold holds(bytes, b)
   width = bytes[0]
   prove every i in 0..a.size { a[i] == b[i] } by {
     unfold has_field(bytes, i * width, width, a[i])
@@ -179,20 +150,14 @@ proof fn has_one_reading(bytes: [u8], values: [Int]) {
 
   claim values_in(bytes, values.size) == values
 
-  unfold holds(bytes, values)
   width = bytes[0]
   padded = bytes[..size_of(bytes, values.size)] + repeated_byte(0, 8)
   found = values_in(bytes, values.size)
   unfold values_in(bytes, values.size)
-  only_block_matters(bytes, padded, values)
-  prove padded[0] == width
   prove every i in 0..values.size { has_field(padded, i * width, width, found[i]) } by {
-    tables.row_is_before(i, values.size, width)
     loaded_field(padded, i * width, width)
-    prove found[i] == value_in(padded, i)
   }
 
-  unfold holds(padded, found)
   readings_agree(padded, values, found)
 }
 
@@ -202,9 +167,4 @@ pub proof fn rest_is_ignored(bytes: [u8], rest: [u8], count: Count) {
 
   claim size_of(bytes + rest, count) == size_of(bytes, count)
   claim values_in(bytes + rest, count) == values_in(bytes, count)
-
-  prove (bytes + rest)[..size_of(bytes + rest, count)] == bytes[..size_of(bytes, count)]
-
-  unfold values_in(bytes, count)
-  unfold values_in(bytes + rest, count)
 }

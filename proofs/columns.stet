@@ -10,14 +10,6 @@ proof fn column_splits(values: [Int], width: Size, half_rows: Size, column: Size
   claim column_of(values, width, 2 * half_rows, column)
     == column_of(values[..half], width, half_rows, column)
       + column_of(values[half..], width, half_rows, column)
-
-  all = column_of(values, width, 2 * half_rows, column)
-  prove every row in 0..half_rows {
-    all[row] == column_of(values[..half], width, half_rows, column)[row]
-      and all[half_rows + row] == column_of(values[half..], width, half_rows, column)[row]
-  } by {
-    tables.row_is_before(row, half_rows, width)
-  }
 }
 
 pub proof fn columns_are_separate(values: [Int], width: Size, rows: Size, column: Size) {
@@ -35,8 +27,6 @@ pub proof fn columns_are_separate(values: [Int], width: Size, rows: Size, column
     half = values.size / 2
     half_rows = rows / 2
     column_splits(values, width, half_rows, column)
-    prove items[..half_rows] == column_of(values[..half], width, half_rows, column)
-    prove items[half_rows..] == column_of(values[half..], width, half_rows, column)
     columns_are_separate(values[..half], width, half_rows, column)
     columns_are_separate(values[half..], width, half_rows, column)
     found = column_of(plain(values, width), width, rows, column)
@@ -50,12 +40,6 @@ pub proof fn columns_are_separate(values: [Int], width: Size, rows: Size, column
       prove plain(items[half_rows..], 1)[row] == plain(values[half..], width)[at]
       prove found[half_rows + row] == plain(values, width)[half + at]
     }
-
-    prove every row in half_rows..rows {
-      found[half_rows + (row - half_rows)] == plain(items, 1)[row]
-    }
-  } else {
-    prove rows == 1
   }
 }
 
@@ -65,9 +49,6 @@ proof fn energy_splits(values: [Int], at: Int) {
   require 0 <= at <= values.size
 
   claim energy(values) == energy(values[..at]) + energy(values[at..])
-
-  modular.dot_splits(values, values, at, values.size)
-  modular.same_dots(values, values, values[..at], values[..at], at)
 }
 
 proof fn parallelogram(a: [Int], b: [Int], sums: [Int], differences: [Int], count: Int) {
@@ -88,14 +69,12 @@ proof fn keeps_energy(values: [Int]) {
 
   claim energy(plain(values, 1)) == values.size * energy(values)
 
-  unfold plain(values, 1)
   if values.size > 1 {
     halves(values.size, values.size, 1)
     half = values.size / 2
     done = plain(values, 1)
     keeps_energy(values[..half])
     keeps_energy(values[half..])
-    energy_splits(values, half)
     energy_splits(done, half)
     parallelogram(
       plain(values[..half], 1),
@@ -104,7 +83,6 @@ proof fn keeps_energy(values: [Int]) {
       done[half..],
       half,
     )
-    prove energy(done) == 2 * half * (energy(values[..half]) + energy(values[half..]))
   }
 }
 
@@ -114,10 +92,7 @@ proof fn energy_of_small_values(values: [Int], limit: Int, count: Int) {
 
   claim plain_dot(values, values, count) <= count * (limit * limit)
 
-  if count > 0 {
-    energy_of_small_values(values, limit, count - 1)
-    prove (limit - values[count - 1]) * (limit + values[count - 1]) >= 0
-  }
+  if count > 0 { energy_of_small_values(values, limit, count - 1) }
 }
 
 proof fn energy_limits_values(values: [Int], count: Int) {
@@ -127,10 +102,7 @@ proof fn energy_limits_values(values: [Int], count: Int) {
   claim plain_dot(values, values, count) >= 0
   claim every i in 0..count { values[i] * values[i] <= plain_dot(values, values, count) }
 
-  if count > 0 {
-    energy_limits_values(values, count - 1)
-    prove values[count - 1] * values[count - 1] >= 0
-  }
+  if count > 0 { energy_limits_values(values, count - 1) }
 }
 
 proof fn losses_lower_energy(kept: [Int], all: [Int], count: Int) {
@@ -139,10 +111,7 @@ proof fn losses_lower_energy(kept: [Int], all: [Int], count: Int) {
 
   claim plain_dot(kept, kept, count) <= plain_dot(all, all, count)
 
-  if count > 0 {
-    losses_lower_energy(kept, all, count - 1)
-    prove all[count - 1] * all[count - 1] >= 0
-  }
+  if count > 0 { losses_lower_energy(kept, all, count - 1) }
 }
 
 proof fn square_limits_value(value: Int) {
@@ -163,12 +132,10 @@ pub proof fn partial_transform_fits(kept: [Int], original: [Int], limit: Size) {
   largest = size * limit
   energy_of_small_values(original, limit, size)
   keeps_energy(original)
-  prove size * energy(original) <= size * (size * (limit * limit))
   prove largest * largest <= 1 << 112
   losses_lower_energy(kept, plain(original, 1), size)
   prove energy(kept) <= 1 << 112
   keeps_energy(kept)
-  prove size * energy(kept) <= size * (1 << 112)
   energy_limits_values(plain(kept, 1), size)
   prove every item in plain(kept, 1) { -(1 << 60) <= item <= 1 << 60 } by {
     square_limits_value(item)

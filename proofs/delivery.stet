@@ -39,8 +39,6 @@ proof fn packet_is_parsed(
   claim packet.parse(bytes) succeeds
   claim packet.parse(bytes).header == header and packet.parse(bytes).number == number
   claim packet.parse(bytes).body == packet.body_of(bytes)
-
-  prove packet.is_packet(bytes, header, u8(number))
 }
 
 proof fn parsed_as_sent(

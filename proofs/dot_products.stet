@@ -6,10 +6,6 @@ pub proof fn congruent_products(a: Int, b: Int, factor: Int) {
   require are_congruent(a, b)
 
   claim are_congruent(a * factor, b * factor)
-
-  times = (a - b).floor_div(prime)
-  prove a == b + prime * times
-  prove a * factor - b * factor == prime * (times * factor)
 }
 
 pub proof fn same_dots(a: [Int], b: [Int], c: [Int], d: [Int], count: Int) {
@@ -32,8 +28,6 @@ pub proof fn congruent_dots(a: [Int], b: [Int], c: [Int], d: [Int], count: Int) 
   if count > 0 {
     last = count - 1
     congruent_dots(a, b, c, d, last)
-    congruent_products(a[last], c[last], b[last])
-    congruent_products(b[last], d[last], c[last])
   }
 }
 
@@ -65,10 +59,7 @@ pub proof fn dot_skips_zeros(a: [Int], b: [Int], from: Int, to: Int) {
 
   claim are_congruent(plain_dot(a, b, to), plain_dot(a, b, from))
 
-  if from < to {
-    dot_skips_zeros(a, b, from, to - 1)
-    if a[to - 1] != 0 { congruent_products(b[to - 1], 0, a[to - 1]) }
-  }
+  if from < to { dot_skips_zeros(a, b, from, to - 1) }
 }
 
 pub proof fn dot_splits(a: [Int], b: [Int], at: Int, count: Int) {
@@ -86,8 +77,4 @@ pub proof fn inverse_cancels(value: Int, number: Residue, its_inverse: Residue) 
 
   claim are_congruent(number * (value * its_inverse).floor_mod(prime), value)
   claim if are_congruent(number * value, 0) { are_congruent(value, 0) }
-
-  congruent_products(number * its_inverse, 1, value)
-  congruent_products((value * its_inverse).floor_mod(prime), value * its_inverse, number)
-  if are_congruent(number * value, 0) { congruent_products(number * value, 0, its_inverse) }
 }

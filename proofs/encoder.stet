@@ -48,17 +48,6 @@ spec fn is_draft(bytes: [u8], samples: [i32], header: Header, number: u8, count:
     )
 }
 
-proof fn nothing_is_scrambled(rows: [Int], samples: [i32], header: Header) {
-  spec layout = header.layout
-
-  require rows.size == layout.data_row_count() * layout.row_size, every value in rows { value == 0 }
-
-  claim is_scrambled_to(rows, samples, header, 0, 0)
-
-  tables.rows_of_zeros(rows, layout.row_size, layout.data_row_count())
-  tables.rows_of_zeros(zeros(layout.row_size), layout.block_size(), layout.block_count())
-}
-
 proof fn row_is_scrambled(rows: [Int], samples: [i32], header: Header, data_row: Size) {
   spec layout = header.layout
 
@@ -68,12 +57,10 @@ proof fn row_is_scrambled(rows: [Int], samples: [i32], header: Header, data_row:
   spec row = row_of(rows, layout.row_size, data_row)
   claim hadamard.wrapped(hadamard.plain(row, 1)) == sent.transformed_row(samples, header, data_row)
 
-  tables.row_is_slice(rows, layout.row_size, layout.data_row_count(), data_row)
   sent.scrambled_row_is(samples, header, data_row)
   expected = sent.scrambled_row(samples, header, data_row)
   tables.rows_decide_table(row, expected, layout.block_size(), layout.block_count())
   sent.transformed_row_is(samples, header, data_row)
-  hadamard.does_not_wrap(hadamard.plain(expected, 1), layout.row_size * sent.max_distance)
 }
 
 proof fn run_is_dealt(rows: [Int], samples: [i32], header: Header, data_row: Size, block: Size) {
@@ -89,12 +76,7 @@ proof fn run_is_dealt(rows: [Int], samples: [i32], header: Header, data_row: Siz
     == sent.dealt_run(samples, header, row, block)
 
   run_is_slice(layout, rows, data_row, block)
-  sent.dealt_data_run_is(samples, header, data_row, block)
   sent.dealt_run_is(samples, header, row, block)
-  hadamard.does_not_wrap(
-    sent.dealt_run(samples, header, row, block),
-    layout.row_size * sent.max_distance,
-  )
 }
 
 proof fn tile_is_dealt(tile: [Int], samples: [i32], header: Header, block: Size) {
@@ -115,8 +97,6 @@ proof fn tile_is_dealt(tile: [Int], samples: [i32], header: Header, block: Size)
   sent.dealt_tile_is(samples, header, block)
   prove every row in 0..layout.packet_count {
     row_of(tile, width, row) == sent.dealt_run(samples, header, u8(row), block)
-  } by {
-    sent.dealt_run_is(samples, header, u8(row), block)
   }
 
   tables.rows_decide_table(
@@ -125,17 +105,6 @@ proof fn tile_is_dealt(tile: [Int], samples: [i32], header: Header, block: Size)
     width,
     layout.packet_count,
   )
-}
-
-proof fn first_draft(bytes: [u8], samples: [i32], header: Header, number: u8) {
-  require bytes.size == packet.header_size, packet.starts_with_header(bytes, header, number)
-  require number < header.layout.packet_count
-
-  claim is_draft(bytes, samples, header, number, 0)
-
-  packet.no_blocks(header.layout.block_size())
-  prove bytes[packet.header_size..] == []
-  unfold is_draft(bytes, samples, header, number, 0)
 }
 
 proof fn next_draft(
@@ -158,10 +127,7 @@ proof fn next_draft(
   claim is_draft(longer, samples, header, number, block + 1)
 
   unfold is_draft(draft, samples, header, number, block)
-  packet.header_is_kept(draft, longer, header, number)
-  prove longer[packet.header_size..] == draft[packet.header_size..] + longer[draft.size..]
   packet.one_more_block(draft[packet.header_size..], longer[draft.size..], width, block)
-  unfold is_draft(longer, samples, header, number, block + 1)
 }
 
 proof fn last_draft(draft: [u8], sealed: [u8], samples: [i32], header: Header, number: u8) {
@@ -170,8 +136,4 @@ proof fn last_draft(draft: [u8], sealed: [u8], samples: [i32], header: Header, n
   require sealed.load_le32(draft.size) == crc.crc32c_of(0, draft)
 
   claim sent.is_packet(sealed, samples, header, number)
-
-  unfold is_draft(draft, samples, header, number, header.layout.block_count())
-  packet.header_is_kept(draft, sealed, header, number)
-  prove packet.body_of(sealed) == draft[packet.header_size..]
 }

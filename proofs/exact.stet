@@ -86,19 +86,12 @@ proof fn scaling_does_not_wrap(values: [Int], limit: Int, factor: Size) {
   require hadamard.are_within(values, limit), factor * limit < 1 << 63
 
   claim wrapped(scaled(values, factor)) == scaled(values, factor)
-
-  prove every value in values { -(factor * limit) <= factor * value <= factor * limit }
-
-  hadamard.does_not_wrap(scaled(values, factor), factor * limit)
 }
 
 proof fn row_of_scaled(values: [Int], factor: Int, width: Size, count: Int, row: Size) {
   require row < count, values.size == count * width
 
   claim row_of(scaled(values, factor), width, row) == scaled(row_of(values, width, row), factor)
-
-  tables.row_is_slice(values, width, count, row)
-  tables.row_is_slice(scaled(values, factor), width, count, row)
 }
 
 proof fn flipping_undoes_itself(values: [Int], signs: u64, factor: Int) {
@@ -122,7 +115,6 @@ proof fn run_is_restored(record: [i32], header: Header, data_row: Size, block: S
   sent.transformed_row_is(record, header, data_row)
   whole_row = sent.transformed_row(record, header, data_row)
   run = row_of(whole_row, layout.block_size(), block)
-  tables.row_is_slice(whole_row, layout.block_size(), layout.block_count(), block)
   row_of_scaled(dealt, layout.packet_count, layout.block_size(), layout.packet_count, row)
   flipping_undoes_itself(run, signs, layout.packet_count)
   scaling_does_not_wrap(run, layout.row_size * sent.max_distance, layout.packet_count)
@@ -229,8 +221,6 @@ proof fn one_more_placed(
   claim are_placed(after, rows, header, first_column, data_row, i + 1)
 
   column_in_block(block, layout.block_size(), i)
-  unfold sample_at(rows, header, data_row, first_column + i)
-  prove after[at] == sample_at(rows, header, data_row, first_column + i)
   prove every other_row in 0..layout.data_row_count() {
     every column in 0..layout.row_size {
       if layout.has_sample(other_row, column) and layout.column_start(column) + other_row == at {
@@ -279,9 +269,7 @@ proof fn row_is_restored(rows: [Int], record: [i32], header: Header, data_row: S
 proof fn scale_divides_exactly(sample: i32, mean: i32, bits: Size) {
   require bits <= 24
 
-  claim sample_of(hadamard.wrap((1 << bits) * (sample - mean)), bits, mean) == sample by {
-    cases bits
-  }
+  claim sample_of(hadamard.wrap((1 << bits) * (sample - mean)), bits, mean) == sample
 }
 
 proof fn sample_is_restored(
@@ -306,7 +294,6 @@ proof fn sample_is_restored(
   width = layout.block_size()
   block = column / width
   sent.scrambled_row_is(record, header, data_row)
-  tables.item_is_in_a_row(scrambled, width, layout.block_count(), column)
   row_of_scaled(scrambled, layout.padded_size(), width, layout.block_count(), block)
   centered = sent.centered_run(record, header, data_row, block)
   signs = Signs(header).for_samples(layout.data_rows()[data_row], block)
@@ -318,7 +305,6 @@ proof fn sample_is_restored(
   prove block * width + column % width == column
   prove centered[column % width] == sample - header.mean
   scale_divides_exactly(sample, header.mean, scale_bits(header))
-  unfold sample_at(rows, header, data_row, column)
 }
 
 proof fn samples_are_restored(
@@ -346,9 +332,7 @@ proof fn samples_are_restored(
     sample_has_a_place(layout, position)
     column = layout.column_of(position, layout.row_size)
     data_row = position - layout.column_start(column)
-    prove data_row < layout.data_row_count()
     row_is_restored(before, record, header, data_row)
     sample_is_restored(rows, record, header, data_row, column)
-    prove samples.get(position) == sample_at(rows, header, data_row, column)
   }
 }

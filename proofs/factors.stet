@@ -65,13 +65,7 @@ proof fn one_more_eliminated(known: Equations, before: [Int], after: [Int], row:
 
   claim is_eliminated(after, row, known.lost_rows, known.upper_columns, at + 1)
 
-  columns = known.upper_columns
   modular.same_dots(before[..column.size], column, after, column, column.size)
-  prove every i in 0..at {
-    plain_dot(after, columns[i], columns[i].size) == plain_dot(before, columns[i], columns[i].size)
-  } by {
-    modular.same_dots(after, columns[i], before, columns[i], columns[i].size)
-  }
 }
 
 proof fn skip_keeps_factors(known: Equations, padding_row: u8, items: [Residue]) {
@@ -81,20 +75,6 @@ proof fn skip_keeps_factors(known: Equations, padding_row: u8, items: [Residue])
   spec multiples = items[..known.rank()]
   spec skipped = known.skipped + [Skipped { padding_row, multiples }]
   claim are_factors(known.steps, skipped, known.lost_rows, known.upper_columns)
-
-  columns = known.upper_columns
-  prove every i, lost_row in known.lost_rows {
-    are_congruent(
-      combination(multiples, columns[i], i, multiples.size),
-      hadamard.entry(padding_row, lost_row),
-    )
-  } by {
-    modular.same_dots(multiples, columns[i], items, columns[i], columns[i].size)
-  }
-
-  unfold gives(multiples, padding_row, known.lost_rows, columns)
-  unfold are_factors(known.steps, known.skipped, known.lost_rows, columns)
-  unfold are_factors(known.steps, skipped, known.lost_rows, columns)
 }
 
 // Where an item was, before two were swapped.
@@ -138,7 +118,6 @@ proof fn earlier_row_is_kept(
 
   claim gives(multiples, row, lost_rows, columns)
 
-  unfold gives(multiples, row, known.lost_rows, known.upper_columns)
   prove every i, lost_row in lost_rows {
     are_congruent(
       combination(multiples, columns[i], i, multiples.size),
@@ -148,13 +127,7 @@ proof fn earlier_row_is_kept(
     from = origin(i, known.rank(), pivot)
     earlier = known.upper_columns[from]
     modular.same_dots(multiples, columns[i], multiples, earlier, min(multiples.size, i))
-    prove are_congruent(
-      combination(multiples, earlier, from, multiples.size),
-      hadamard.entry(row, known.lost_rows[from]),
-    )
   }
-
-  unfold gives(multiples, row, lost_rows, columns)
 }
 
 proof fn step_gives_its_entry(
@@ -180,16 +153,9 @@ proof fn step_gives_its_entry(
   rank = known.rank()
   from = origin(i, rank, pivot)
   earlier = known.upper_columns[from]
-  prove are_congruent(
-    plain_dot(items, earlier, earlier.size) + items[from],
-    hadamard.entry(step.padding_row, lost_rows[i]),
-  )
   modular.same_dots(multiples, columns[i], items, earlier, earlier.size)
   if i > rank {
     modular.inverse_cancels(items[from], step.pivot, step.inverse_pivot)
-    prove columns[i][rank] == (items[from] * step.inverse_pivot).floor_mod(prime)
-    unfold plain_dot(multiples, columns[i], rank + 1)
-    prove are_congruent(multiples[rank] * columns[i][rank], items[from])
   }
 }
 
@@ -208,7 +174,6 @@ proof fn step_keeps_factors(
 
   claim are_factors(known.steps + [step], known.skipped, lost_rows, columns)
 
-  unfold are_factors(known.steps, known.skipped, known.lost_rows, known.upper_columns)
   prove every earlier in known.steps {
     gives(earlier.lower + [earlier.pivot], earlier.padding_row, lost_rows, columns)
   } by {
@@ -241,7 +206,4 @@ proof fn step_keeps_factors(
   } by {
     step_gives_its_entry(known, items, pivot, step, lost_rows, columns, i)
   }
-
-  unfold gives(multiples, step.padding_row, lost_rows, columns)
-  unfold are_factors(known.steps + [step], known.skipped, lost_rows, columns)
 }

@@ -66,20 +66,12 @@ proof fn table_divides(size: Size, width: Size) {
   claim if width < size { size % 2 == 0 and is_table(size / 2, width) }
   claim if 4 * width <= size { is_table(size, 4 * width) }
   claim if width < size < 4 * width { size == 2 * width }
-
-  prove size & (width - 1) == 0 by bits
-  prove if width < size { size % 2 == 0 and is_table(size / 2, width) } by bits
-  prove if 4 * width <= size { (4 * width).is_power_of_two() } by bits
-  prove if width < size < 4 * width { size == 2 * width } by bits
 }
 
 proof fn next_multiple(start: Int, size: Int, step: Int) {
   require step > 0, 0 <= start < size, start % step == 0, size % step == 0
 
   claim start + step <= size and (start + step) % step == 0 and (size - step) % step == 0
-
-  prove start / step + 1 <= size / step
-  prove (start / step + 1) * step <= size / step * step
 }
 
 proof fn two_runs_are_whole<T: Plain>(
@@ -94,14 +86,6 @@ proof fn two_runs_are_whole<T: Plain>(
   }
 
   claim identical(after, whole(before, stride, pair))
-
-  unfold whole(before, stride, pair)
-  unfold whole(before[..stride], stride, pair)
-  unfold whole(before[stride..], stride, pair)
-  prove every i in 0..stride { identical(after[i], whole(before, stride, pair)[i]) }
-  prove every i in 0..stride {
-    identical(after[stride + i], whole(before, stride, pair)[stride + i])
-  }
 }
 
 spec fn two_stages<T: Plain>(a: T, b: T, c: T, d: T, pair: fn(T, T) -> (T, T)) -> (T, T, T, T) {
@@ -136,9 +120,7 @@ proof fn four_runs_are_whole<T: Plain>(
   high = joined(before[2 * stride..3 * stride], before[3 * stride..], pair)
   two_runs_are_whole(before[..2 * stride], low, stride, pair)
   two_runs_are_whole(before[2 * stride..], high, stride, pair)
-  unfold whole(before, stride, pair)
   all = joined(low, high, pair)
-  prove identical(all, whole(before, stride, pair))
   prove every i in 0..stride {
     identical(after[i], all[i])
       and identical(after[stride + i], all[stride + i])
@@ -163,10 +145,6 @@ proof fn one_more_group<T: Plain>(
   require identical(after[start + group..], before[start + group..])
 
   claim is_done_to(after, original, start + group, group, width, pair)
-
-  unfold in_groups(original[..start + group], group, width, pair)
-  prove identical(before[start..start + group], original[start..start + group])
-  prove identical(after[..start + group], after[..start] + after[start..start + group])
 }
 
 proof fn groups_split<T: Plain>(
@@ -185,9 +163,6 @@ proof fn groups_split<T: Plain>(
   )
 
   if at < values.size {
-    next_multiple(0, values.size - at, group)
-    unfold in_groups(values, group, width, pair)
-    unfold in_groups(values[at..], group, width, pair)
     groups_split(values[..values.size - group], at, group, width, pair)
   }
 }
@@ -207,20 +182,12 @@ proof fn groups_then_rows<T: Plain>(
     whole(values, width, pair),
   )
 
-  done = in_groups(values, group, width, pair)
-  unfold whole(done, group, pair)
-  if values.size == group {
-    unfold in_groups(values, group, width, pair)
-  } else {
+  if values.size > group {
     half = values.size / 2
     table_divides(values.size, group)
-    table_divides(half, group)
     groups_split(values, half, group, width, pair)
-    prove identical(done[..half], in_groups(values[..half], group, width, pair))
-    prove identical(done[half..], in_groups(values[half..], group, width, pair))
     groups_then_rows(values[..half], group, width, pair)
     groups_then_rows(values[half..], group, width, pair)
-    unfold whole(values, width, pair)
   }
 }
 
@@ -246,16 +213,10 @@ proof fn wrapping_is_plain(values: [Int], width: Int) {
   claim whole(values, width, wrapping_pair) == wrapped(plain(values, width))
 
   unfold whole(values, width, wrapping_pair)
-  unfold plain(values, width)
   if can_halve(values.size, width) {
     half = values.size / 2
     wrapping_is_plain(values[..half], width)
     wrapping_is_plain(values[half..], width)
-    prove every i in 0..values.size {
-      whole(values, width, wrapping_pair)[i] == wrap(plain(values, width)[i])
-    } by {
-      cases i < half
-    }
   }
 }
 
@@ -268,9 +229,6 @@ pub proof fn is_linear(total: [Int], a: [Int], m: Int, b: [Int], n: Int, width: 
     plain(total, width)[i] == m * plain(a, width)[i] + n * plain(b, width)[i]
   }
 
-  unfold plain(total, width)
-  unfold plain(a, width)
-  unfold plain(b, width)
   if can_halve(total.size, width) {
     half = total.size / 2
     is_linear(total[..half], a[..half], m, b[..half], n, width)
@@ -293,7 +251,6 @@ pub proof fn undoes_itself(values: [Int], rows: Int, width: Size) {
 
   once = plain(values, width)
   unfold plain(values, width)
-  unfold plain(once, width)
   if width < values.size {
     half = values.size / 2
     halves(values.size, rows, width)
@@ -305,8 +262,6 @@ pub proof fn undoes_itself(values: [Int], rows: Int, width: Size) {
     is_linear(once[half..], low, 1, high, -1, width)
     prove every i in 0..half { plain(once, width)[i] == 2 * (rows / 2) * values[i] }
     prove every i in half..values.size { plain(once, width)[i] == 2 * (rows / 2) * values[i] }
-  } else {
-    prove rows == 1
   }
 }
 
@@ -317,9 +272,7 @@ proof fn halves(size: Size, rows: Int, width: Size) {
   claim rows == 2 * (rows / 2) and size / 2 == rows / 2 * width
 
   table_divides(size, width)
-  table_divides(size / 2, width)
   prove rows * width == 2 * (size / 2 / width) * width
-  prove rows == 2 * (size / 2 / width)
 }
 
 // Each result is a sum of one value from each row.
@@ -330,15 +283,11 @@ pub proof fn grows_by_rows(values: [Int], limit: Int, rows: Int, width: Size) {
 
   claim are_within(plain(values, width), rows * limit)
 
-  unfold plain(values, width)
   if width < values.size {
     half = values.size / 2
     halves(values.size, rows, width)
     grows_by_rows(values[..half], limit, rows / 2, width)
     grows_by_rows(values[half..], limit, rows / 2, width)
-    prove rows * limit == 2 * (rows / 2 * limit)
-  } else {
-    prove rows == 1
   }
 }
 

@@ -8,11 +8,7 @@ proof fn doubling(packet_count: PacketCount, row_size: RowSize) {
   claim (2 * row_size).is_power_of_two()
   claim packet_count * row_size == max_padded_size or 2 * packet_count * row_size <= max_padded_size
 
-  prove (2 * row_size).is_power_of_two() by bits
-
   product_is_power_of_two(packet_count, row_size)
-  total = packet_count * row_size
-  prove total == max_padded_size or 2 * total <= max_padded_size by bits
 }
 
 pub proof fn product_is_power_of_two(packet_count: PacketCount, size: RowSize) {
@@ -43,10 +39,6 @@ pub proof fn run_is_slice(layout: Layout, rows: [Int], data_row: Size, block: Si
 
   spec start = layout.block_start(data_row, block)
   claim layout.run_of(rows, data_row, block) == rows[start..start + layout.block_size()]
-
-  tables.row_is_slice(rows, layout.row_size, layout.data_row_count(), data_row)
-  row = row_of(rows, layout.row_size, data_row)
-  tables.row_is_slice(row, layout.block_size(), layout.block_count(), block)
 }
 
 pub proof fn other_runs_are_kept(
@@ -74,8 +66,6 @@ pub proof fn other_runs_are_kept(
   size = layout.row_size
   block_is_inside(layout, data_row, block)
   tables.other_rows_are_kept(before, after, size, layout.data_row_count(), data_row)
-  tables.row_is_slice(before, size, layout.data_row_count(), data_row)
-  tables.row_is_slice(after, size, layout.data_row_count(), data_row)
   tables.other_rows_are_kept(
     row_of(before, size, data_row),
     row_of(after, size, data_row),
@@ -92,9 +82,6 @@ pub proof fn block_is_inside(layout: Layout, data_row: Int, block: Int) {
   claim 0 <= block * width and block * width + width <= layout.row_size
   claim 0 <= data_row * layout.row_size
   claim data_row * layout.row_size + layout.row_size <= layout.data_row_count() * layout.row_size
-
-  row_is_before(block, layout.block_count(), width)
-  row_is_before(data_row, layout.data_row_count(), layout.row_size)
 }
 
 // A column's samples come just before the next column's.
@@ -103,14 +90,6 @@ proof fn column_is_filled(layout: Layout, data_row: Int, column: Int) {
 
   claim layout.has_sample(data_row, column)
     == (layout.column_start(column) + data_row < layout.column_start(column + 1))
-
-  unfold layout.column_start(column)
-  unfold layout.column_start(column + 1)
-  last = layout.data_row_count() - 1
-  if data_row < last { row_is_before(data_row, last, layout.row_size) }
-  if data_row > last {
-    prove data_row * layout.row_size >= (last + 1) * layout.row_size
-  }
 }
 
 proof fn columns_are_in_order(layout: Layout, column: Int, later: Int) {
@@ -118,12 +97,6 @@ proof fn columns_are_in_order(layout: Layout, column: Int, later: Int) {
 
   claim layout.column_start(column) <= layout.column_start(later)
   claim layout.column_start(0) == 0 and layout.column_start(layout.row_size) == layout.sample_count
-
-  unfold layout.column_start(column)
-  unfold layout.column_start(later)
-  unfold layout.column_start(0)
-  unfold layout.column_start(layout.row_size)
-  prove (later - column) * (layout.data_row_count() - 1) >= 0
 }
 
 // Each place that has a sample has one of the record's.
@@ -131,10 +104,6 @@ pub proof fn place_has_a_sample(layout: Layout, data_row: Int, column: Int) {
   require layout.has_sample(data_row, column)
 
   claim 0 <= layout.column_start(column) + data_row < layout.sample_count
-
-  column_is_filled(layout, data_row, column)
-  columns_are_in_order(layout, 0, column)
-  columns_are_in_order(layout, column + 1, layout.row_size)
 }
 
 // No two places have the same sample.
@@ -144,10 +113,7 @@ pub proof fn places_differ(layout: Layout, row_a: Int, column_a: Int, row_b: Int
 
   claim row_a == row_b and column_a == column_b
 
-  column_is_filled(layout, row_a, column_a)
   column_is_filled(layout, row_b, column_b)
-  if column_a < column_b { columns_are_in_order(layout, column_a + 1, column_b) }
-  if column_b < column_a { columns_are_in_order(layout, column_b + 1, column_a) }
 }
 
 // The last column before `end` that starts at or before this position.
@@ -168,5 +134,4 @@ pub proof fn sample_has_a_place(layout: Layout, position: Int) {
   claim layout.has_sample(position - layout.column_start(column), column)
 
   columns_are_in_order(layout, 0, 0)
-  column_is_filled(layout, position - layout.column_start(column), column)
 }

@@ -42,7 +42,6 @@ proof fn product_splits(values: [Int], half: u8, row: u8, count: Int) {
   if count > 0 {
     product_splits(values, half, row, count - 1)
     quarters(half, row, u8(count - 1))
-    prove u8(count - 1) +% half == half + count - 1
   }
 }
 
@@ -54,16 +53,11 @@ proof fn is_product(values: [Int], row: u8) {
 
   unfold plain(values, 1)
   if values.size > 1 {
-    halves(values.size, values.size, 1)
     half = u8(values.size / 2)
     upper_row = if row < half { row } else { u8(row - half) }
-    prove half.is_power_of_two()
     is_product(values[..half], upper_row)
     is_product(values[half..], upper_row)
     product_splits(values, half, upper_row, half)
-  } else {
-    unfold product(values, row, 1) 2
-    prove not is_negative(row, 0)
   }
 }
 
@@ -76,15 +70,6 @@ proof fn product_without(values: [Int], row: u8, column: u8, count: Int) {
       + if column < count { entry(row, column) * values[column] } else { 0 }
 
   if count > 0 { product_without(values, row, column, count - 1) }
-}
-
-proof fn product_of_zeros(values: [Int], row: u8, count: Int) {
-  require every value in values { value == 0 }
-  decreases count
-
-  claim product(values, row, count) == 0
-
-  if count > 0 { product_of_zeros(values, row, count - 1) }
 }
 
 // Whether the values are `items` at the first `count` of these different places, and else zeros.
@@ -106,9 +91,7 @@ proof fn sparse_product(values: [Int], places: [u8], items: [Int], count: Int, r
 
   claim product(values, row, values.size) == plain_dot(entries(row, places), items, count)
 
-  if count == 0 {
-    product_of_zeros(values, row, values.size)
-  } else {
+  if count > 0 {
     product_without(values, row, places[count - 1], values.size)
     sparse_product(values.with_item_at(places[count - 1], 0), places, items, count - 1, row)
   }

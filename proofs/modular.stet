@@ -23,14 +23,6 @@ spec fn power_of(base: Residue, exponent: Int) -> Int {
   if exponent <= 0 { 1 } else { power_of(base, exponent - 1) * base % prime }
 }
 
-proof fn reduced_product(a: Int, b: Int) {
-  require a >= 0, b >= 0
-
-  claim a % prime * b % prime == a * b % prime
-
-  prove a * b == a % prime * b + prime * (a / prime * b)
-}
-
 proof fn product_of_powers(base: Residue, m: Int, n: Int) {
   require m >= 0, n >= 0
   decreases n
@@ -38,14 +30,7 @@ proof fn product_of_powers(base: Residue, m: Int, n: Int) {
   claim power_of(base, m + n) == power_of(base, m) * power_of(base, n) % prime
   claim power_of(base, 0) == 1 and power_of(base, 1) == base
 
-  unfold power_of(base, 1) 2
-  if n > 0 {
-    product_of_powers(base, m, n - 1)
-    unfold power_of(base, m + n)
-    unfold power_of(base, n)
-    reduced_product(power_of(base, m) * power_of(base, n - 1), base)
-    reduced_product(power_of(base, n - 1) * base, power_of(base, m))
-  }
+  if n > 0 { product_of_powers(base, m, n - 1) }
 }
 
 proof fn power_of_a_power(base: Residue, m: Int, n: Int) {
@@ -54,8 +39,6 @@ proof fn power_of_a_power(base: Residue, m: Int, n: Int) {
 
   claim power_of(power_of(base, m), n) == power_of(base, m * n)
 
-  unfold power_of(power_of(base, m), n)
-  product_of_powers(base, 0, 0)
   if n > 0 {
     power_of_a_power(base, m, n - 1)
     product_of_powers(base, m * (n - 1), m)
@@ -65,7 +48,6 @@ proof fn power_of_a_power(base: Residue, m: Int, n: Int) {
 proof fn powers_of_one(n: Int) {
   claim power_of(1, n) == 1
 
-  unfold power_of(1, n)
   if n > 0 { powers_of_one(n - 1) }
 }
 
@@ -73,10 +55,6 @@ proof fn powers_repeat(base: Residue, period: Int, n: Int) {
   require period > 0, n >= 0, power_of(base, period) == 1
 
   claim power_of(base, n) == power_of(base, n % period)
-
-  power_of_a_power(base, period, n / period)
-  powers_of_one(n / period)
-  product_of_powers(base, period * (n / period), n % period)
 }
 
 // Whether `factor` is the first power of this root that's 1.
@@ -132,10 +110,8 @@ proof fn has_next_factor(n: Int, known: Int, factor: Int) {
   power_of_a_power(generator, n, others)
   powers_of_one(others)
   power_of_a_power(generator, order / factor, times)
-  prove order / factor * times == n * others
   powers_repeat(root, factor, times)
   prove times % factor == 0
-  prove n == known * factor * (times / factor)
 }
 
 proof fn no_shorter_period(n: Int) {
@@ -186,8 +162,6 @@ proof fn is_a_power(value: Residue, count: Int) {
   } by {
     powers_differ(i, j)
   }
-
-  prove every n in 0..count { power_of(generator, n) != 0 } by { powers_differ(n, n) }
 
   pigeonhole_in_range(range_list(0, count), n => power_of(generator, n), 1, prime)
 }

@@ -44,10 +44,6 @@ proof fn folding_counts(low: [Int], high: [Int], sums: [Int], differences: [Int]
   if low.size > 0 {
     last = low.size - 1
     folding_counts(low[..last], high[..last], sums[..last], differences[..last])
-    if are_congruent(sums[last], 0) {
-      prove are_congruent(differences[last], 0) == are_congruent(low[last], 0)
-      prove are_congruent(high[last], 0) == are_congruent(low[last], 0)
-    }
   }
 }
 
@@ -68,22 +64,17 @@ pub proof fn shows_in_light_row(values: [Int]) {
   unfold light_row(values)
   unfold plain(values, 1)
   if values.size > 1 {
-    halves(values.size, values.size, 1)
     half = values.size / 2
     sums = folded(values, 1)
     differences = folded(values, -1)
     folding_counts(values[..half], values[half..], sums, differences)
-    prove nonzero_count(values) == nonzero_count(values[..half]) + nonzero_count(values[half..])
     if nonzero_count(sums) > 0 {
       shows_in_light_row(sums)
       is_linear(sums, values[..half], 1, values[half..], 1, 1)
-      prove plain(values, 1)[row] == plain(sums, 1)[row]
     } else {
       shows_in_light_row(differences)
       is_linear(differences, values[..half], 1, values[half..], -1, 1)
-      prove plain(values, 1)[row] == plain(differences, 1)[row - half]
       one_more_bit(u8(half), u8(row - half))
-      prove u8(row - half) +% u8(half) == row
     }
   }
 }

@@ -13,7 +13,6 @@ proof fn rows_limit_table(values: [Int], width: Int, count: Int, limit: Int) {
 
   prove every at in 0..values.size { -limit <= values[at] <= limit } by {
     tables.item_is_in_a_row(values, width, count, at)
-    prove are_within(row_of(values, width, at / width), limit)
   }
 }
 
@@ -25,7 +24,6 @@ pub proof fn scrambled_row_is(samples: [i32], header: Header, data_row: Int) {
     row_of(row, layout.block_size(), block) == scrambled_run(samples, header, data_row, block)
   }
 
-  unfold scrambled_row(samples, header, data_row)
   runs = range_list(0, layout.block_count())
     .map(block => scrambled_run(samples, header, data_row, block))
   tables.rows_of_stacked(runs, layout.block_size())
@@ -56,8 +54,6 @@ pub proof fn dealt_run_is(samples: [i32], header: Header, row: u8, block: Size) 
   unfold dealt_run(samples, header, row, block)
   if layout.data_rows().find(row) is some(data_row) {
     transformed_row_is(samples, header, data_row)
-    whole_row = transformed_row(samples, header, data_row)
-    tables.row_is_slice(whole_row, layout.block_size(), layout.block_count(), block)
   }
 }
 
@@ -68,9 +64,6 @@ pub proof fn dealt_data_run_is(samples: [i32], header: Header, data_row: Size, b
   spec run = row_of(transformed_row(samples, header, data_row), header.layout.block_size(), block)
   claim dealt_run(samples, header, row, block)
     == flipped(run, Signs(header).for_dealing(row, block))
-
-  prove header.layout.data_rows().find(row) == data_row
-  unfold dealt_run(samples, header, row, block)
 }
 
 pub proof fn dealt_tile_is(samples: [i32], header: Header, block: Size) {
@@ -85,7 +78,6 @@ pub proof fn dealt_tile_is(samples: [i32], header: Header, block: Size) {
     row_of(tile, width, row) == dealt_run(samples, header, u8(row), block)
   }
 
-  unfold dealt_tile(samples, header, block)
   runs = range_list(0, layout.packet_count).map(row => dealt_run(samples, header, u8(row), block))
   prove every row in 0..layout.packet_count {
     runs[row].size == width and are_within(runs[row], layout.row_size * max_distance)
@@ -114,5 +106,4 @@ pub proof fn coefficients_fit(samples: [i32], header: Header, block: Size) {
     layout.packet_count,
     layout.block_size(),
   )
-  prove layout.packet_count * limit == layout.packet_count * layout.row_size * max_distance
 }

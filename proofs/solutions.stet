@@ -58,9 +58,6 @@ proof fn products_associate(multiples: [Int], columns: [List<Residue>], values: 
     last = count - 1
     products_associate(multiples, columns, values, last)
     earlier = combined_row(multiples, columns, last)
-    prove every i in 0..values.size {
-      combined[i] == earlier[i] + multiples[last] * upper_row(columns, last)[i]
-    }
 
     modular.dot_is_linear(
       combined,
@@ -82,7 +79,6 @@ proof fn value_by_factors(known: Equations, multiples: [Int], row: u8, values: [
     plain_dot(multiples, times_upper(known.upper_columns, values), multiples.size),
   )
 
-  unfold gives(multiples, row, known.lost_rows, known.upper_columns)
   combined = combined_row(multiples, known.upper_columns, multiples.size)
   modular.congruent_dots(
     combined,
@@ -105,11 +101,8 @@ proof fn value_of_step(known: Equations, k: Size, values: [Int]) {
     plain_dot(step.lower, products, k) + step.pivot * products[k],
   )
 
-  unfold are_factors(known.steps, known.skipped, known.lost_rows, known.upper_columns)
   multiples = step.lower + [step.pivot]
   value_by_factors(known, multiples, step.padding_row, values)
-  modular.same_dots(multiples, products, step.lower, products, k)
-  unfold plain_dot(multiples, products, k + 1)
 }
 
 // A row of U has zeros, then a one, and then whatever is to the right of the diagonal.
@@ -124,7 +117,6 @@ proof fn row_times_values(columns: [List<Residue>], values: [Int], k: Size) {
 
   modular.dot_skips_zeros(row, values, 0, k)
   unfold plain_dot(row, values, k + 1)
-  modular.dot_splits(row, values, k + 1, values.size)
 }
 
 spec fn Equations.is_solution(self, values: [Int]) -> Bool {
@@ -144,7 +136,6 @@ proof fn lower_has_no_kernel(known: Equations, values: [Int], count: Size) {
     lower_has_no_kernel(known, values, count - 1)
     value_of_step(known, count - 1, values)
     modular.dot_skips_zeros(step.lower, products, 0, count - 1)
-    modular.inverse_cancels(products[count - 1], step.pivot, step.inverse_pivot)
   }
 }
 
@@ -229,10 +220,7 @@ proof fn later_values_stay(columns: [List<Residue>], targets: [Int], from: Size)
 
   claim solved_upper(columns, targets, 0)[from..] == solved_upper(columns, targets, from)
 
-  if from > 0 {
-    later_values_stay(columns, targets, from - 1)
-    unfold solved_upper(columns, targets, from - 1)
-  }
+  if from > 0 { later_values_stay(columns, targets, from - 1) }
 }
 
 proof fn upper_is_solved(columns: [List<Residue>], targets: [Int]) {
@@ -241,9 +229,6 @@ proof fn upper_is_solved(columns: [List<Residue>], targets: [Int]) {
   spec values = solved_upper(columns, targets, 0)
   claim every k, target in targets { are_congruent(times_upper(columns, values)[k], target) } by {
     later_values_stay(columns, targets, k)
-    later_values_stay(columns, targets, k + 1)
-    unfold solved_upper(columns, targets, k)
-    prove values[k] == solved_upper(columns, targets, k)[0]
     row_times_values(columns, values, k)
   }
 }
@@ -299,23 +284,12 @@ proof fn something_is_hidden(known: Equations) {
 
   losses_are_limited(known)
   values = known.free_values()
-  prove every i, row in known.lost_rows { change[row] == values[i] } by {
-    prove known.lost_rows.find(row) == i
-  }
+  prove every i, row in known.lost_rows { change[row] == values[i] }
 
-  prove items_at(change, known.lost_rows) == values
-
-  unfold are_factors(known.steps, known.skipped, known.lost_rows, known.upper_columns)
   prove every step in known.steps {
     are_congruent(known.value_of(step.padding_row, values), 0)
   } by {
     free_values_solve(known, step.lower + [step.pivot], step.padding_row)
-  }
-
-  prove every each in known.skipped {
-    are_congruent(known.value_of(each.padding_row, values), 0)
-  } by {
-    free_values_solve(known, each.multiples, each.padding_row)
   }
 
   prove every row in known.layout.padding_rows() {
@@ -328,15 +302,12 @@ proof fn something_is_hidden(known: Equations) {
   targets = tables.zeros(last) + [1]
   later_values_stay(known.upper_columns, targets, last)
   unfold solved_upper(known.upper_columns, targets, last)
-  prove change[known.lost_rows[last]] == 1
 }
 
 pub proof fn only_rows_matter(a: [u8], b: [u8], layout: Layout) {
   require every row in 0..layout.packet_count { a.has(u8(row)) == b.has(u8(row)) }
 
   claim are_determined(a, layout) == are_determined(b, layout)
-
-  prove every change: List<Int> { is_hidden(change, a, layout) == is_hidden(change, b, layout) }
 }
 
 proof fn rank_decides(known: Equations, lost_rows: [u8]) {
@@ -353,7 +324,6 @@ proof fn rank_decides(known: Equations, lost_rows: [u8]) {
     }
   } else {
     something_is_hidden(known)
-    prove not are_determined(known.lost_rows, known.layout)
   }
 }
 
@@ -374,6 +344,5 @@ pub proof fn guarantee_holds(known: Equations) {
   )
   hadamard.shows_in_light_row(change)
   row = u8(hadamard.light_row(change))
-  prove not layout.padding_rows().has(row)
   prove layout.data_rows().has(row)
 }

@@ -140,8 +140,6 @@ proof fn one_more_lower(
   items = known.column(leftovers, column)
   prove row_of(before, known.rank(), column) == known.lower_stage(leftovers, column, i)
   prove before[at - i..at] == solved_lower(known.steps, items, i)
-  prove (items.get(step.padding_row) else 0) == leftover
-  unfold solved_lower(known.steps, items, i + 1)
   prove solved_lower(known.steps, items, i + 1) == before[at - i..at] + [after[at]]
   prove row_of(after, known.rank(), column) == known.lower_stage(leftovers, column, i + 1)
 }
@@ -169,15 +167,8 @@ proof fn one_more_upper(
 
   claim known.is_upper_to(after, leftovers, i + 1, column + 1)
 
-  tables.row_is_slice(before, known.rank(), width, column)
   tables.row_is_slice(after, known.rank(), width, column)
   tables.other_rows_are_kept(before, after, known.rank(), width, column)
-  targets = known.lower_solution(leftovers, column)
-  prove row_of(before, known.rank(), column) == known.upper_stage(leftovers, column, i + 1)
-  prove before[at + 1..end] == solved_upper(known.upper_columns, targets, i + 1)
-  prove before[at] == targets[i]
-  unfold solved_upper(known.upper_columns, targets, i)
-  prove solved_upper(known.upper_columns, targets, i) == [after[at]] + before[at + 1..end]
   prove row_of(after, known.rank(), column) == known.upper_stage(leftovers, column, i)
 }
 
@@ -187,10 +178,7 @@ proof fn earlier_values_stay(steps: [Step], leftovers: [Int], count: Size) {
 
   claim solved_lower(steps, leftovers, steps.size)[..count] == solved_lower(steps, leftovers, count)
 
-  if count < steps.size {
-    earlier_values_stay(steps, leftovers, count + 1)
-    unfold solved_lower(steps, leftovers, count + 1)
-  }
+  if count < steps.size { earlier_values_stay(steps, leftovers, count + 1) }
 }
 
 // Each step's equation gives its leftover, for the values that the solver finds.
@@ -207,15 +195,11 @@ proof fn step_is_solved(known: Equations, leftovers: [Int], k: Size) {
   value_of_step(known, k, values)
   products = times_upper(known.upper_columns, values)
   earlier = solved_lower(known.steps, leftovers, k)
-  earlier_values_stay(known.steps, leftovers, k)
   earlier_values_stay(known.steps, leftovers, k + 1)
   modular.congruent_dots(step.lower, products, step.lower, earlier, k)
-  unfold solved_lower(known.steps, leftovers, k + 1)
   rest = (leftovers[step.padding_row] - plain_dot(step.lower, earlier, k)).floor_mod(prime)
-  prove targets[k] == (rest * step.inverse_pivot).floor_mod(prime)
   modular.inverse_cancels(rest, step.pivot, step.inverse_pivot)
   modular.congruent_products(products[k], targets[k], step.pivot)
-  prove are_congruent(step.pivot * products[k], rest)
 }
 
 spec fn added(a: [Int], factor: Int, b: [Int]) -> [Int] {
@@ -288,11 +272,7 @@ proof fn column_is_solved(known: Equations, kept: [Int], original: [Int], limit:
   }
 
   hadamard.grows_by_rows(original, limit, original.size, 1)
-  prove hadamard.are_within(errors, 1 << 62)
   only_solution_is_zero(known, errors)
-  prove every i in 0..lost.size { canceled_by(values[i]) == lost[i] } by {
-    prove are_congruent(errors[i], 0) and -(1 << 56) < lost[i] < 1 << 56
-  }
 }
 
 // Whether `kept` is what arrived of a tile, which was `original` before it was transformed.
@@ -368,12 +348,10 @@ pub proof fn fills_exactly(
   spec all = hadamard.plain(original, width)
   claim filled == all
 
-  unfold known.is_filled(kept, filled)
   leftovers = hadamard.wrapped(hadamard.plain(kept, width))
   prove every i, row in known.lost_rows {
     row_of(all, width, row) == known.found_row(leftovers, i)
   } by {
-    tables.row_is_slice(all, width, known.layout.packet_count, row)
     prove every column in 0..width {
       row_of(all, width, row)[column] == known.found_row(leftovers, i)[column]
     } by {
