@@ -19,6 +19,7 @@
 5. A larger loss gives me the least-squares estimate. Its error is spread over the whole record,
    grows with each loss, and is as large as I'm told.
 6. No bytes that arrive can crash my receiver.
+7. No samples can crash my sender, and what `plan` tells me about sizes and losses is true.
 
 ## Other rules
 - The record's mean, rounded down, travels in every packet and is taken out before the transform.
