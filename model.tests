@@ -85,8 +85,8 @@ pub fn Model.coefficient(self, coefficient: Int) -> Int {
 }
 
 // Returns an orthonormal basis for the equations in these packets. They determine the record if it
-// has a vector for each sample.
-pub fn Model.basis(self, numbers: [Int]) -> List<List<F64>> {
+// has a vector for each sample. An equation within `tolerance` of the earlier ones is left out.
+pub fn Model.basis(self, numbers: [Int], tolerance: F64 = 1e-6) -> List<List<F64>> {
   var basis = List<List<F64>>()
   for coefficient in numbers.flat_map(number => @dealt[number]) {
     var vector = @equation(coefficient).map(factor => F64(factor))
@@ -96,7 +96,7 @@ pub fn Model.basis(self, numbers: [Int]) -> List<List<F64>> {
     }
 
     length = math.dot(vector, vector).sqrt()
-    if length > 1e-6 { basis.push(vector.map(item => item / length)) }
+    if length > tolerance { basis.push(vector.map(item => item / length)) }
   }
 
   basis
