@@ -110,8 +110,12 @@ pub fn Projection.influence_of(self, row: u8) -> List<F64> {
   claim never panics
   claim result.size == @layout.packet_count
 
+  // If the padding nearly determines the row, very little is left, and the result is divided by
+  // its square. So a second pass removes the overlaps that the first one's rounding leaves.
   var free = equation(row, @lost_rows)
-  for direction in @directions { _ = remove_overlap(edit free, direction) }
+  for _ in 0..2 {
+    for direction in @directions { _ = remove_overlap(edit free, direction) }
+  }
 
   var column = List.filled(@layout.packet_count, 0.0)
   for i, lost_row in @lost_rows { column[lost_row] = free[i] }
