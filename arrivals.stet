@@ -14,7 +14,7 @@ pub type Arrivals { pub readonly header: Header, pub readonly bodies: List<[u8]?
     if body is some(bytes) { packet.is_row(bytes, @header.layout) }
   }
 
-pub type DecodeError = no_packets | mixed_records | inconsistent
+pub type DecodeError = no_packets | mixed_records | inconsistent | too_large
 
 DecodeError is Shown {
   fn text(self) -> Text {
@@ -22,6 +22,7 @@ DecodeError is Shown {
       :no_packets => "no undamaged packet arrived"
       :mixed_records => "the packets are from more than one record"
       :inconsistent => "the packets have the right checksums, but no record would produce them"
+      :too_large => "the record has more values with its padding than max_padded_size allows"
     }
   }
 }

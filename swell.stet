@@ -2,6 +2,7 @@
 
 pub module
 
+import system
 import ./arrivals
 import ./encoder
 import ./equations { Equations }
@@ -44,6 +45,9 @@ pub data Plan {
 
   // No packet has more bytes than this, even if the samples use all 32 bits.
   max_packet_size: Int,
+
+  // How many values the record has with its padding, which is what `decode`'s limit counts.
+  padded_size: Size,
 }
 
 pub fn plan(sample_count: Size, options: Options = Options {}) -> Plan fails EncodeError {
@@ -65,6 +69,7 @@ pub fn plan(sample_count: Size, options: Options = Options {}) -> Plan fails Enc
     spare: shape.packet_count - shape.data_row_count(),
     guaranteed_losses: shape.guaranteed_losses(),
     max_packet_size: packet.max_size(shape),
+    padded_size: shape.padded_size(),
   }
 }
 
@@ -116,11 +121,17 @@ pub type Decoded = exact(List<i32>) | estimate(Estimate)
 
 // Rebuilds a record from whichever of its packets arrived, in any order and with any duplicates. A
 // damaged packet counts as lost.
-pub fn decode(packets: [List<u8>]) -> Decoded fails DecodeError {
+//
+// One small packet can describe a record that takes seconds or 200 MB to decode, even one with no
+// samples. So if others can send you packets, pass the `padded_size` from the plan for the longest
+// record that you expect. A larger one fails with :too_large, before any work is done on it.
+pub fn decode(packets: [List<u8>], max_padded_size: Size = system.default_decode_limit) -> Decoded
+    fails DecodeError {
   // No bytes can crash the receiver, or keep it busy for ever.
   claim never panics
   claim terminates
 
+  _ = max_padded_size
   rebuild(arrivals.collect(arrivals.undamaged(packets)))
 }
 

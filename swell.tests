@@ -49,8 +49,10 @@ test "options that make no sense are refused" {
 }
 
 test "a plan counts the padding that rounding up adds" {
-  expect plan(3072) == Plan { spare: 16, guaranteed_losses: 3, max_packet_size: 489 }
-  expect plan(2048) == Plan { spare: 32, guaranteed_losses: 7, max_packet_size: 489 }
+  expect plan(3072)
+    == Plan { spare: 16, guaranteed_losses: 3, max_packet_size: 489, padded_size: 4096 }
+  expect plan(2048)
+    == Plan { spare: 32, guaranteed_losses: 7, max_packet_size: 489, padded_size: 4096 }
   expect plan(2048, Options { spare: 0 }).spare == 0
 }
 

@@ -31,12 +31,16 @@ fn any_forgery() -> Forgery {
   }
 }
 
-// Each block has a width of its own, and every byte of it is noise or one pattern.
-fn Forgery.packet(self, number: Int, edit rng: random.Rng) -> List<u8> {
+fn Forgery.header(self, number: Int) -> List<u8> {
   var bytes: List<u8> = [1, u8(number), @packet_bits, @row_bits]
   for word in [u32(@sample_count), 7, @fingerprint, u32.wrap(@mean)] { bytes.put_le32(word) }
   bytes.put_le64(@energy.bits())
+  bytes
+}
 
+// Each block has a width of its own, and every byte of it is noise or one pattern.
+fn Forgery.packet(self, number: Int, edit rng: random.Rng) -> List<u8> {
+  var bytes = @header(number)
   row_size = 1 << @row_bits
   for _ in 0..row_size by 64 {
     width = if rng.chance(0.5) { 57 } else { 1 + rng.below(57) }
@@ -74,4 +78,32 @@ test "forged packets of any layout get a sound answer, or are refused" (seed: u3
       expect found.rms_signal.is_finite() and 0.0 <= found.rms_error <= found.rms_signal
     }
   }
+}
+
+// With no limit, the first two would take seconds to decode, and the last would take 200 MB.
+test "a small packet that describes a huge record is refused, however few samples it has" {
+  sample_count = each(0, 1, 1 << 24)
+  forgery = Forgery {
+    packet_bits: 8,
+    row_bits: 16,
+    sample_count,
+    fingerprint: 0,
+    mean: 0,
+    energy: 0.0,
+  }
+
+  var bytes = forgery.header(0)
+  for _ in 0..1024 { bytes.extend([1, 0, 0, 0, 0, 0, 0, 0, 0]) }
+  bytes.put_le32(crc.crc32c(0, bytes))
+  expect swell.inspect(bytes).sample_count == sample_count
+  expect swell.decode([bytes], swell.plan(3000).padded_size) fails :too_large
+}
+
+test "a limit lets in the record that it was planned for, and no longer rows" {
+  limit = swell.plan(3000).padded_size
+  longest = List.filled_by(3072, i => i32(i))
+  expect swell.decode(swell.encode(longest), limit) == :exact(longest)
+  expect swell.decode(swell.encode(longest)[40..], limit) is :estimate(_)
+  expect swell.decode(swell.encode(longest), limit - 1) fails :too_large
+  expect swell.decode(swell.encode(longest + [0]), limit) fails :too_large
 }
