@@ -2,6 +2,7 @@
 
 part proofs/delivery
 
+import system
 import ./arrivals
 import ./equations
 import ./layout { Layout }
@@ -18,7 +19,7 @@ pub proof fn every_packet_gives_the_samples(samples: [i32], options: Options) {
 
   if swell.encode(samples, options) returns packets {
     prove lost_count(packets, packets) == 0
-    losses_are_handled(samples, options, packets, packets)
+    losses_are_handled(samples, options, packets, packets, system.default_decode_limit)
   }
 }
 
@@ -28,6 +29,7 @@ pub proof fn losses_are_handled(
   options: Options,
   packets: [List<u8>],
   received: [List<u8>],
+  limit: Size,
 ) {
   require swell.encode(samples, options) returns encoded and encoded == packets
   require is_delivery(received, packets)
@@ -36,14 +38,18 @@ pub proof fn losses_are_handled(
   spec lost = lost_count(packets, received)
   spec shape = layout_of(samples.size, options)
 
-  // If they determine the record, it comes back exactly.
-  claim if is_determined(packets, received, shape) {
-    swell.decode(received) succeeds and swell.decode(received) == :exact(samples)
+  // It's too large exactly when its plan is over the receiver's limit, which the default never is.
+  claim (swell.decode(received, limit) fails :too_large) == (plan.padded_size > limit)
+  claim plan.padded_size <= 1 << 24
+
+  // Otherwise, if they determine the record, it comes back exactly.
+  claim if plan.padded_size <= limit and is_determined(packets, received, shape) {
+    swell.decode(received, limit) succeeds and swell.decode(received, limit) == :exact(samples)
   }
 
   // If not, it's never called exact. An estimate has every sample, and counts the losses.
   claim if not is_determined(packets, received, shape) {
-    if swell.decode(received) returns decoded {
+    if swell.decode(received, limit) returns decoded {
       decoded is :estimate(found)
         and found.samples.size == samples.size
         and found.packets_lost == lost
@@ -96,20 +102,20 @@ spec fn layout_of(sample_count: Size, options: Options) -> Layout {
 
 // Given the same packets, in any order and with any duplicates, `decode` has the same result or the
 // same failure.
-pub proof fn order_and_duplicates_are_ignored(a: [List<u8>], b: [List<u8>]) {
+pub proof fn order_and_duplicates_are_ignored(a: [List<u8>], b: [List<u8>], limit: Size) {
   require every bytes in a { b.has(bytes) }
   require every bytes in b { a.has(bytes) }
 
-  claim if swell.decode(a) returns first {
-    if swell.decode(b) returns second { identical(first, second) }
+  claim if swell.decode(a, limit) returns first {
+    if swell.decode(b, limit) returns second { identical(first, second) }
   }
 
-  claim if swell.decode(a) fails first {
-    if swell.decode(b) fails second { first == second }
+  claim if swell.decode(a, limit) fails first {
+    if swell.decode(b, limit) fails second { first == second }
   }
 
-  claim if swell.decode(a) fails _ {
-    if swell.decode(b) returns _ { false }
+  claim if swell.decode(a, limit) fails _ {
+    if swell.decode(b, limit) returns _ { false }
   }
 
   if arrivals.undamaged(a) returns packets_a {
