@@ -67,7 +67,12 @@ pub proof fn losses_are_handled(
     prove arrivals.collect(parsed) succeeds
     if arrivals.collect(parsed) returns arrived {
       collected_as_sent(arrived, parsed, received, packets, samples, header)
-      if arrived.lost_rows() returns rows { same_losses(arrived, rows, packets, received) }
+      if arrived.lost_rows() returns rows {
+        same_losses(arrived, rows, packets, received)
+
+        // This is what ties the plan's numbers to the losses, even if the record is too large.
+        if equations.Equations(rows, shape) returns known { prove known.layout == shape }
+      }
     }
   }
 }

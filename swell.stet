@@ -134,8 +134,9 @@ pub fn decode(packets: [List<u8>], max_padded_size: Size = system.default_decode
   // No work is done on a record that's over the limit.
   claim before rebuild(arrived) { arrived.header.layout.padded_size() <= max_padded_size }
 
-  _ = max_padded_size
-  rebuild(arrivals.collect(arrivals.undamaged(packets)))
+  collected = arrivals.collect(arrivals.undamaged(packets))
+  if collected.header.layout.padded_size() > max_padded_size { fail :too_large }
+  rebuild(collected)
 }
 
 fn rebuild(arrived: arrivals.Arrivals) -> Decoded fails DecodeError {
