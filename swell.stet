@@ -64,6 +64,16 @@ pub fn plan(sample_count: Size, options: Options = Options {}) -> Plan fails Enc
 
   claim if succeeds { asked <= result.spare <= count }
 
+  // The spare packets are just those that the samples don't need, and the rows couldn't be halved.
+  claim if succeeds {
+    needed = count - result.spare
+    (needed - 1) * result.padded_size < sample_count * count <= needed * result.padded_size
+  }
+
+  claim if succeeds and result.padded_size > count {
+    2 * sample_count * count > (count - asked) * result.padded_size
+  }
+
   shape = layout_for(sample_count, options)
   Plan {
     spare: shape.packet_count - shape.data_row_count(),
