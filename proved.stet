@@ -23,6 +23,23 @@ pub proof fn every_packet_gives_the_samples(samples: [i32], options: Options) {
   }
 }
 
+// Each packet's label says which record it's from, and which of its packets it is.
+pub proof fn labels_are_right(samples: [i32], options: Options, packets: [List<u8>], number: Size) {
+  require swell.encode(samples, options) returns encoded and encoded == packets
+  require number < packets.size
+
+  claim swell.inspect(packets[number]) succeeds
+  claim swell.inspect(packets[number]) == swell.PacketInfo {
+    record_id: options.record_id,
+    number,
+    packet_count: options.packets,
+    sample_count: samples.size,
+  }
+
+  header = summary.header_for(samples, layout_of(samples.size, options), options.record_id)
+  packet_is_parsed(packets, samples, header, number)
+}
+
 // Whichever of a record's packets arrive, in any order, with duplicates and among damaged ones…
 pub proof fn losses_are_handled(
   samples: [i32],

@@ -113,6 +113,7 @@ pub data PacketInfo { record_id: u32, number: Int, packet_count: Int, sample_cou
 // expect. It fails for exactly the packets that `decode` counts as lost.
 pub fn inspect(bytes: [u8]) -> PacketInfo fails Damage {
   claim never panics
+  claim succeeds == (packet.parse(bytes) succeeds)
 
   parsed = packet.parse(bytes)
   shape = parsed.header.layout
