@@ -2,6 +2,8 @@
 //
 //   1 byte    the width in bits, from 1 to 57
 //   the rest  the numbers in two's complement, lowest bit first, padded with zeros to a whole byte
+//
+// A reader ignores that padding, and accepts a block that's wider than it needs to be.
 
 part proofs/blocks
 

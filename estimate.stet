@@ -14,10 +14,12 @@ pub data Estimate {
   samples: List<i32>,
 
   // The root-mean-square difference from the samples that were sent, give or take half a unit and
-  // a millionth of rms_signal. If a sample had to be limited to 32 bits, the real error is smaller.
+  // a millionth of rms_signal. That can reach a ten-thousandth, if the error is close to zero and
+  // the equations are nearly dependent. If a sample was limited to 32 bits, the error is smaller.
   rms_error: F64,
 
-  // The root-mean-square distance of the sent samples from their mean, for comparison.
+  // For comparison, the root-mean-square distance of the sent samples from their mean, with that
+  // mean rounded down. So it's up to one unit more than their standard deviation.
   rms_signal: F64,
 
   packets_lost: Int,
