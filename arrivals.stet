@@ -153,7 +153,6 @@ pub inline fn Arrivals.read_tile(self, block: Size, edit offsets: [Size], edit t
     }
 
     prove run == @run_of(number, block)
-    proof tables.row_is_slice(tile, width, order.size, row)
     proof tables.other_rows_are_kept(before, tile, width, order.size, row)
   }
 }

@@ -156,6 +156,8 @@ inline fn deal(
     edit run = tile[Int(row) * width..Int(row) * width + width]
     run.copy_from(rows[start..start + width])
     hadamard.flip_signs(edit run, signs.for_dealing(row, block))
+
+    // This row is now as the spec has it, and the others haven't changed.
     prove run == sent.dealt_run(samples, header, row, block)
     proof tables.row_is_slice(tile, width, layout.packet_count, row)
     proof tables.other_rows_are_kept(before, tile, width, layout.packet_count, row)

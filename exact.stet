@@ -126,6 +126,7 @@ fn samples_of(rows: [Int], header: Header) -> List<i32> {
   bits = scale_bits(header)
   var samples = List.filled(layout.sample_count, i32(0))
   for block in 0..layout.block_count() {
+    // The earlier blocks' samples are all in their places.
     invariant are_placed(samples, rows, header, block * layout.block_size(), 0, 0)
 
     starts = layout.column_starts(block)

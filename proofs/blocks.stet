@@ -153,7 +153,6 @@ proof fn has_one_reading(bytes: [u8], values: [Int]) {
   width = bytes[0]
   padded = bytes[..size_of(bytes, values.size)] + repeated_byte(0, 8)
   found = values_in(bytes, values.size)
-  unfold values_in(bytes, values.size)
   prove every i in 0..values.size { has_field(padded, i * width, width, found[i]) } by {
     loaded_field(padded, i * width, width)
   }

@@ -38,7 +38,6 @@ pub proof fn columns_are_separate(values: [Int], width: Size, rows: Size, column
       at = row * width + column
       prove plain(items[..half_rows], 1)[row] == plain(values[..half], width)[at]
       prove plain(items[half_rows..], 1)[row] == plain(values[half..], width)[at]
-      prove found[half_rows + row] == plain(values, width)[half + at]
     }
   }
 }
@@ -138,6 +137,7 @@ pub proof fn partial_transform_fits(kept: [Int], original: [Int], limit: Size) {
   keeps_energy(kept)
   energy_limits_values(plain(kept, 1), size)
   prove every item in plain(kept, 1) { -(1 << 60) <= item <= 1 << 60 } by {
+    // One for each end of the range.
     square_limits_value(item)
     square_limits_value(-item)
   }

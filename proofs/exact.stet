@@ -297,12 +297,13 @@ proof fn sample_is_restored(
   row_of_scaled(scrambled, layout.padded_size(), width, layout.block_count(), block)
   centered = sent.centered_run(record, header, data_row, block)
   signs = Signs(header).for_samples(layout.data_rows()[data_row], block)
+
+  // The receiver flips the same signs as the sender did.
   flipping_undoes_itself(centered, signs, layout.padded_size())
   prove flipped(layout.run_of(rows, data_row, block), signs)
     == scaled(centered, layout.padded_size())
   place_has_a_sample(layout, data_row, column)
   sample = record[layout.column_start(column) + data_row]
-  prove block * width + column % width == column
   prove centered[column % width] == sample - header.mean
   scale_divides_exactly(sample, header.mean, scale_bits(header))
 }

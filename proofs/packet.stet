@@ -25,6 +25,7 @@ proof fn block_is_kept(body: [u8], more: [u8], block_size: blocks.Count, count: 
 
   if block > 0 { block_is_kept(body, more, block_size, count, block - 1) }
 
+  // A whole block reads the same, whatever follows it.
   if block < count {
     at = offset_of(body, block_size, block)
     blocks.rest_is_ignored(body[at..], more, block_size)

@@ -169,7 +169,6 @@ proof fn one_more_upper(
 
   tables.row_is_slice(after, known.rank(), width, column)
   tables.other_rows_are_kept(before, after, known.rank(), width, column)
-  prove row_of(after, known.rank(), column) == known.upper_stage(leftovers, column, i)
 }
 
 proof fn earlier_values_stay(steps: [Step], leftovers: [Int], count: Size) {
