@@ -25,7 +25,17 @@ pub data Estimate {
   packets_lost: Int,
 }
 
-pub fn recover(arrived: Arrivals, known: Equations) -> Estimate fails DecodeError {
+// The least-squares estimate, before it's rounded.
+pub type Fit {
+  pub readonly header: Header,
+  pub readonly scrambled_rows: List<F64>,  // The data rows, less the mean.
+  pub readonly rms_error: F64,
+  pub readonly rms_signal: F64,
+  pub readonly packets_lost: Int,
+}
+  claim @scrambled_rows.size == @header.layout.data_row_count() * @header.layout.row_size
+
+pub fn fit(arrived: Arrivals, known: Equations) -> Fit fails DecodeError {
   require not known.is_determined()
   proved require known.layout == arrived.header.layout,
     known.rank() <= known.layout.padding_rows().size
@@ -33,7 +43,7 @@ pub fn recover(arrived: Arrivals, known: Equations) -> Estimate fails DecodeErro
 
   claim never panics
   claim if succeeds {
-    result.samples.size == known.layout.sample_count and result.packets_lost == known.lost_rows.size
+    result.header == arrived.header and result.packets_lost == known.lost_rows.size
   }
 
   header = arrived.header
@@ -56,12 +66,21 @@ pub fn recover(arrived: Arrivals, known: Equations) -> Estimate fails DecodeErro
   estimate_energy = math.dot(rows, rows)
   if estimate_energy > 1.001 * header.energy() { fail :inconsistent }
   count = F64(layout.sample_count)
-  Estimate {
-    samples: samples_of(rows, header),
+  Fit {
+    header,
+    scrambled_rows: rows,
     rms_error: (max(header.energy() - estimate_energy, 0.0) / count).sqrt(),
     rms_signal: (header.energy() / count).sqrt(),
     packets_lost: known.lost_rows.size,
   }
+}
+
+pub fn Fit.rounded(take self) -> Estimate {
+  claim never panics
+  claim result.samples.size == @header.layout.sample_count and result.packets_lost == @packets_lost
+
+  Fit { header, scrambled_rows, rms_error, rms_signal, packets_lost } = take self
+  Estimate { samples: samples_of(scrambled_rows, header), rms_error, rms_signal, packets_lost }
 }
 
 // Returns the data rows, scaled so that transforming each one gives its scrambled samples.
@@ -126,7 +145,6 @@ fn clear_last_row_end(edit rows: [F64], influence: [F64], layout: Layout, signs:
   }
 }
 
-// Every real sample fits in 32 bits, so limiting an estimate to that range only brings it closer.
 simd fn samples_of(take scrambled_rows: List<F64>, header: Header) -> List<i32> {
   proved require scrambled_rows.size == header.layout.data_row_count() * header.layout.row_size
 
@@ -145,11 +163,15 @@ simd fn samples_of(take scrambled_rows: List<F64>, header: Header) -> List<i32> 
       hadamard.flip_float_signs(edit run, signs.for_samples(row, block))
       for i, value in run {
         proof place_has_a_sample(layout, data_row, block * layout.block_size() + i)
-        sample = (value + mean).round_half_even().to_int_clamped(i32.min_value(), i32.max_value())
-        samples[Int(starts[i]) + data_row] = i32(sample)
+        samples[Int(starts[i]) + data_row] = nearest_sample(value + mean)
       }
     }
   }
 
   samples
+}
+
+// Every real sample fits in 32 bits, so limiting an estimate to that range only brings it closer.
+pub inline fn nearest_sample(value: F64) -> i32 {
+  i32(value.round_half_even().to_int_clamped(i32.min_value(), i32.max_value()))
 }

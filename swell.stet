@@ -178,7 +178,7 @@ fn rebuild(arrived: arrivals.Arrivals) -> Decoded fails DecodeError {
   if known.is_determined() {
     :exact(exact.recover(arrived, known.solver()))
   } else {
-    :estimate(estimate.recover(arrived, known))
+    :estimate(estimate.fit(arrived, known).rounded())
   }
 }
 
