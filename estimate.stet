@@ -32,8 +32,13 @@ pub type Fit {
   pub readonly rms_error: F64,
   pub readonly rms_signal: F64,
   pub readonly packets_lost: Int,
+  pub readonly projection: Projection,
+
+  // Whether the last row ends in padding that says more than the rows of padding do.
+  pub readonly uses_last_row_end: Bool,
 }
   claim @scrambled_rows.size == @header.layout.data_row_count() * @header.layout.row_size
+  claim @header.layout.sample_count > 0
 
 pub fn fit(arrived: Arrivals, known: Equations) -> Fit fails DecodeError {
   require not known.is_determined()
@@ -55,7 +60,8 @@ pub fn fit(arrived: Arrivals, known: Equations) -> Fit fails DecodeError {
   // The end of the last row is padding too. It never determines a record, but it does improve one.
   proof equations.guarantee_holds(known)
   last_row = layout.data_rows().last() else panic("an empty record is always determined")
-  if layout.last_row_size() < layout.row_size and not known.determines(last_row) {
+  uses_last_row_end = layout.last_row_size() < layout.row_size and not known.determines(last_row)
+  if uses_last_row_end {
     clear_last_row_end(edit rows, projection.influence_of(last_row), layout, signs)
   }
 
@@ -72,6 +78,8 @@ pub fn fit(arrived: Arrivals, known: Equations) -> Fit fails DecodeError {
     rms_error: (max(header.energy() - estimate_energy, 0.0) / count).sqrt(),
     rms_signal: (header.energy() / count).sqrt(),
     packets_lost: known.lost_rows.size,
+    projection,
+    uses_last_row_end,
   }
 }
 
@@ -79,7 +87,7 @@ pub fn Fit.rounded(take self) -> Estimate {
   claim never panics
   claim result.samples.size == @header.layout.sample_count and result.packets_lost == @packets_lost
 
-  Fit { header, scrambled_rows, rms_error, rms_signal, packets_lost } = take self
+  Fit { header, scrambled_rows, rms_error, rms_signal, packets_lost, .. } = take self
   Estimate { samples: samples_of(scrambled_rows, header), rms_error, rms_signal, packets_lost }
 }
 

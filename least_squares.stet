@@ -110,18 +110,29 @@ pub fn Projection.influence_of(self, row: u8) -> List<F64> {
   claim never panics
   claim result.size == @layout.packet_count
 
-  // If the padding nearly determines the row, very little is left, and the result is divided by
-  // its square. So a second pass removes the overlaps that the first one's rounding leaves.
-  var free = equation(row, @lost_rows)
-  for _ in 0..2 {
-    for direction in @directions { _ = remove_overlap(edit free, direction) }
-  }
-
+  free = @free_part(row)
   var column = List.filled(@layout.packet_count, 0.0)
   for i, lost_row in @lost_rows { column[lost_row] = free[i] }
   hadamard.transform_floats(edit column)
   column.map(item => item / column[row])
 }
+
+// The part of a row's equation that doesn't follow from the padding's.
+pub fn Projection.free_part(self, row: u8) -> List<F64> {
+  claim never panics
+  claim result.size == @lost_count()
+
+  // If the padding nearly determines the row, very little is left, and callers divide by its
+  // square. So a second pass removes the overlaps that the first one's rounding leaves.
+  var free = equation(row, @lost_rows)
+  for _ in 0..2 {
+    for direction in @directions { _ = remove_overlap(edit free, direction) }
+  }
+
+  free
+}
+
+pub fn Projection.lost_count(self) -> Size { @lost_rows.size }
 
 fn equation(row: u8, lost_rows: [u8]) -> List<F64> {
   lost_rows.map(lost_row => if hadamard.is_negative(row, lost_row) { -1.0 } else { 1.0 })

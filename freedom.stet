@@ -1,0 +1,174 @@
+// The changes that can be made to a record without changing any packet that arrived.
+//
+// The transform of each row leaves columns that are separate, and that all lost the same equations.
+// So one small matrix picks out the part of any column that the packets don't see.
+
+import math
+import ./estimate { Fit }
+import ./hadamard
+import ./layout { Layout, max_packets, place_has_a_sample, product_is_power_of_two }
+import ./signs { Signs }
+
+// The matrix is cut into bands of this many rows, whose sums fit in registers.
+const band_size = 16
+
+type Band = List<[F64; band_size]>
+
+pub type Freedom {
+  pub readonly layout: Layout,
+
+  // Room to work in. It goes a column at a time, so that even short rows make long loops. Each
+  // column has `packet_count` places, and starts with its data rows.
+  table: List<F64>,
+  dealing_signs: List<i8>,  // For each place in the table.
+  places: List<u32>,        // For each sample.
+  sample_signs: List<i8>,
+  bands: List<Band>,
+
+  // How far each data row moves when the last one moves by one, if the end of that is any use.
+  last_row_influence: List<F64>?,
+}
+  claim @layout.sample_count > 0
+  claim @table.size == @layout.padded_size() and @dealing_signs.size == @table.size
+  claim @places.size == @layout.sample_count and @sample_signs.size == @places.size
+  claim every place in @places { place < @table.size }
+  claim are_bands(@bands, @layout.data_row_count())
+  claim if @last_row_influence is some(influence) { influence.size == @layout.data_row_count() }
+
+spec fn are_bands(bands: [Band], row_count: Int) -> Bool {
+  bands.size == row_count.ceil_div(band_size) and every band in bands { band.size == row_count }
+}
+
+pub fn Freedom.new(fit: Fit) -> Freedom {
+  claim never panics
+  claim result.layout == fit.header.layout
+
+  layout = fit.header.layout
+  signs = Signs(fit.header)
+  var dealing_signs = List.filled(layout.padded_size(), i8(0))
+  var places = List.filled(layout.sample_count, u32(0))
+  var sample_signs = List.filled(layout.sample_count, i8(0))
+  for block in 0..layout.block_count() {
+    starts = layout.column_starts(block)
+    for data_row, row in layout.data_rows() {
+      for_dealing = signs.for_dealing(row, block)
+      for_samples = signs.for_samples(row, block)
+      run_size = layout.run_size(data_row, block)
+      for i in 0..layout.block_size() {
+        column = block * layout.block_size() + i
+        place = column * layout.packet_count + data_row
+        dealing_signs[place] = sign_at(for_dealing, i)
+        if i >= run_size { continue }
+        proof place_has_a_sample(layout, data_row, column)
+        places[Int(starts[i]) + data_row] = u32(place)
+        sample_signs[Int(starts[i]) + data_row] = sign_at(for_samples, i)
+      }
+    }
+  }
+
+  // As products of the free parts, the entries of a row that's nearly determined are accurate
+  // however small they are. The influence needs that, since it's divided by one of them.
+  parts = layout.data_rows().map(row => fit.projection.free_part(row))
+  matrix = parts.map(a => parts.map(b => math.dot(a, b) / F64(layout.packet_count)))
+  last = matrix.size - 1
+  influence = matrix[last].map(entry => entry / matrix[last][last])
+  Freedom {
+    layout,
+    table: List.filled(layout.padded_size(), 0.0),
+    dealing_signs,
+    places,
+    sample_signs,
+    bands: bands_of(matrix),
+    last_row_influence: if fit.uses_last_row_end { influence } else { none },
+  }
+}
+
+fn sign_at(signs: u64, bit: Size) -> i8 {
+  require bit < 64
+
+  if (signs >> bit) & 1 == 1 { -1 } else { 1 }
+}
+
+// The matrix is symmetric, so its rows serve as its columns. The last band ends in zeros.
+fn bands_of(matrix: [List<F64>]) -> List<Band> {
+  claim are_bands(result, matrix.size)
+
+  List.filled_by(matrix.size.ceil_div(band_size), band => matrix.map(row => {
+    var entries = [0.0; band_size]
+    for k in 0..band_size { entries[k] = row.get(band * band_size + k) else 0.0 }
+    entries
+  }))
+}
+
+// Replaces a change to the samples with the nearest one that the packets allow.
+pub simd fn Freedom.restrict(edit self, edit change: [F64]) {
+  proved require change.size == @layout.sample_count
+
+  claim never panics
+  claim @layout == old @layout
+
+  height = @layout.packet_count
+  count = @layout.data_row_count()
+  @table.fill(0.0)
+  for i, place in @places { @table[place] = change[i] * F64(@sample_signs[i]) }
+  proof product_is_power_of_two(height, @layout.row_size)
+  hadamard.transform_floats(edit @table, height)
+
+  var product = [0.0; max_packets]
+  for column in 0..@layout.row_size {
+    edit run = @table[column * height..][..count]
+    signs = @dealing_signs[column * height..][..count]
+    for i in 0..count { run[i] *= F64(signs[i]) }
+    multiply(@bands, run, edit product)
+    for i in 0..count { run[i] = product[i] * F64(signs[i]) }
+  }
+
+  if @last_row_influence is some(influence) {
+    clear_last_row_end(edit @table, @dealing_signs, influence, @layout)
+  }
+
+  hadamard.transform_floats(edit @table, height)
+  scale = 1.0 / F64(@layout.row_size)
+  for i, place in @places { change[i] = @table[place] * F64(@sample_signs[i]) * scale }
+}
+
+inline fn multiply(bands: [Band], column: [F64], edit product: [F64; max_packets]) {
+  proved require column.size <= max_packets, are_bands(bands, column.size)
+
+  for at, band in bands {
+    var sums = [0.0; band_size]
+    for i, weight in column {
+      for k in 0..band_size { sums[k] += weight * band[i][k] }
+    }
+
+    product[at * band_size..][..band_size].copy_from(sums)
+  }
+}
+
+// Makes the smallest change that turns the end of the last row into zeros, as the plain estimate
+// does to its own table.
+inline fn clear_last_row_end(
+  edit table: [F64],
+  dealing_signs: [i8],
+  influence: [F64],
+  layout: Layout,
+) {
+  proved require table.size == layout.padded_size(), dealing_signs.size == table.size
+  proved require influence.size == layout.data_row_count() > 0
+
+  claim never panics
+
+  height = layout.packet_count
+  last = influence.size - 1
+  var excess = List.filled_by(layout.row_size, column => table[column * height + last])
+  hadamard.transform_floats(edit excess)
+  excess[..layout.last_row_size()].fill(0.0)
+  hadamard.transform_floats(edit excess)
+
+  for column, amount in excess {
+    edit run = table[column * height..][..influence.size]
+    signs = dealing_signs[column * height..][..influence.size]
+    factor = amount * F64(signs[last]) / F64(layout.row_size)
+    for i in 0..run.size { run[i] -= factor * influence[i] * F64(signs[i]) }
+  }
+}
