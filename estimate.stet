@@ -91,6 +91,14 @@ pub fn Fit.rounded(take self) -> Estimate {
   Estimate { samples: samples_of(scrambled_rows, header), rms_error, rms_signal, packets_lost }
 }
 
+// The estimate's samples, less the mean.
+pub fn Fit.centered_samples(self) -> List<F64> {
+  claim never panics
+  claim result.size == @header.layout.sample_count
+
+  unscrambled(@scrambled_rows, @header, value => value)
+}
+
 // Returns the data rows, scaled so that transforming each one gives its scrambled samples.
 fn transformed_rows(arrived: Arrivals, projection: Projection, signs: Signs) -> List<F64> {
   proved require projection.layout == arrived.header.layout
@@ -159,11 +167,24 @@ simd fn samples_of(take scrambled_rows: List<F64>, header: Header) -> List<i32> 
   claim never panics
   claim result.size == header.layout.sample_count
 
+  mean = F64(header.mean)
+  unscrambled(scrambled_rows, header, value => nearest_sample(value + mean))
+}
+
+// Puts the values in the record's order, with their own signs, and converts each one.
+inline fn unscrambled<T: Plain>(
+  take scrambled_rows: List<F64>,
+  header: Header,
+  convert: fn(F64) -> T,
+) -> List<T> {
+  proved require scrambled_rows.size == header.layout.data_row_count() * header.layout.row_size
+
+  claim result.size == header.layout.sample_count
+
   layout = header.layout
   signs = Signs(header)
   data_rows = layout.data_rows()
-  mean = F64(header.mean)
-  var rows = scrambled_rows, samples = List.filled(layout.sample_count, i32(0))
+  var rows = scrambled_rows, samples = List.filled(layout.sample_count, convert(0.0))
   for block in 0..layout.block_count() {
     starts = layout.column_starts(block)
     for data_row, row in data_rows {
@@ -171,7 +192,7 @@ simd fn samples_of(take scrambled_rows: List<F64>, header: Header) -> List<i32> 
       hadamard.flip_float_signs(edit run, signs.for_samples(row, block))
       for i, value in run {
         proof place_has_a_sample(layout, data_row, block * layout.block_size() + i)
-        samples[Int(starts[i]) + data_row] = nearest_sample(value + mean)
+        samples[Int(starts[i]) + data_row] = convert(value)
       }
     }
   }

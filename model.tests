@@ -114,6 +114,74 @@ pub fn Model.estimate(self, basis: [List<F64>]) -> List<F64> {
   estimate
 }
 
+// Of the records that satisfy the equations, returns the least rough, and in a tie the one that's
+// nearest the least-squares estimate.
+pub fn Model.least_rough(self, basis: [List<F64>]) -> List<F64> {
+  // These are all the changes that the equations allow, made to bend at right angles to each other.
+  // Those that don't bend at all are the ties.
+  var changes = List<List<F64>>(), changes_bends = List<List<F64>>(), ties = List<List<F64>>()
+  for free in complement(basis, @places.size) {
+    var change = copy free
+    for _ in 0..2 {
+      bent = bends(change)
+      for i, earlier in changes {
+        subtract(edit change, math.dot(bent, changes_bends[i]), earlier)
+      }
+    }
+
+    size = norm(bends(change))
+    if size > 1e-11 * norm(change) {
+      changes.push(change.map(item => item / size))
+      changes_bends.push(bends(change).map(item => item / size))
+    } else {
+      ties.push(unit(without(change, ties)))
+    }
+  }
+
+  var record = @estimate(basis)
+  for i, change in changes {
+    subtract(edit record, math.dot(bends(record), changes_bends[i]), without(change, ties))
+  }
+
+  record
+}
+
+// An orthonormal basis for all that's at right angles to this one.
+fn complement(basis: [List<F64>], size: Size) -> List<List<F64>> {
+  var all = copy basis
+  for at in 0..size {
+    rest = without(List.filled_by(size, i => if i == at { 1.0 } else { 0.0 }), all)
+    if norm(rest) > 1e-2 { all.push(unit(rest)) }
+  }
+
+  all.split_off(basis.size)
+}
+
+// The second pass removes what the first one's rounding leaves.
+pub fn without(vector: [F64], basis: [List<F64>]) -> List<F64> {
+  var rest = copy vector
+  for _ in 0..2 {
+    for direction in basis { subtract(edit rest, math.dot(rest, direction), direction) }
+  }
+
+  rest
+}
+
+fn subtract(edit vector: [F64], factor: F64, other: [F64]) {
+  for i in 0..vector.size { vector[i] -= factor * other[i] }
+}
+
+pub fn bends(record: [F64]) -> List<F64> {
+  List.filled_by(max(record.size - 2, 0), i => record[i] - 2.0 * record[i + 1] + record[i + 2])
+}
+
+pub fn norm(vector: [F64]) -> F64 { math.dot(vector, vector).sqrt() }
+
+fn unit(vector: [F64]) -> List<F64> {
+  length = norm(vector)
+  vector.map(item => item / length)
+}
+
 pub fn rms_difference(samples: [i32], others: [F64]) -> F64 {
   differences = List.filled_by(samples.size, i => F64(samples[i]) - others[i])
   (math.dot(differences, differences) / F64(samples.size)).sqrt()
