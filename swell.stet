@@ -10,6 +10,7 @@ import ./estimate
 import ./exact
 import ./layout { Layout }
 import ./packet
+import ./smooth
 import ./summary
 
 pub data Options {
@@ -145,12 +146,43 @@ pub fn decode(packets: [List<u8>], max_padded_size: Size = system.default_decode
   // No work is done on a record that's over the limit.
   claim before rebuild(arrived) { arrived.header.layout.padded_size() <= max_padded_size }
 
+  match take solve(packets, max_padded_size) {
+    :exact(samples) => :exact(samples)
+    :fit(fit) => :estimate(fit.rounded())
+  }
+}
+
+pub type SmoothEstimate = smooth.SmoothEstimate
+pub type SmoothDecoded = exact(List<i32>) | estimate(SmoothEstimate)
+
+// Is like `decode`, but its estimate is the least rough record that agrees with the packets. That's
+// far closer if neighboring readings are alike, and worse if they aren't.
+//
+// It can take about 25 µs and 64 bytes for each value of the padded record, so a limit matters
+// even more here.
+pub fn decode_smooth(
+  packets: [List<u8>],
+  max_padded_size: Size = system.default_decode_limit,
+) -> SmoothDecoded fails DecodeError {
+  claim never panics
+  claim terminates
+
+  match take solve(packets, max_padded_size) {
+    :exact(samples) => :exact(samples)
+    :fit(fit) => :estimate(smooth.improve(fit))
+  }
+}
+
+// Both kinds of decoding start from this, so they can't disagree on a label or a failure.
+type Solved = exact(List<i32>) | fit(estimate.Fit)
+
+fn solve(packets: [List<u8>], max_padded_size: Size) -> Solved fails DecodeError {
   collected = arrivals.collect(arrivals.undamaged(packets))
   if collected.header.layout.padded_size() > max_padded_size { fail :too_large }
   rebuild(collected)
 }
 
-fn rebuild(arrived: arrivals.Arrivals) -> Decoded fails DecodeError {
+fn rebuild(arrived: arrivals.Arrivals) -> Solved fails DecodeError {
   spec shape = arrived.header.layout
   spec lost = arrived.lost_rows()
   spec is_determined = equations.are_determined(lost, shape)
@@ -163,22 +195,22 @@ fn rebuild(arrived: arrivals.Arrivals) -> Decoded fails DecodeError {
   claim every record: List<i32> {
     if is_determined and arrived.agree_with(record) {
       if summary.fingerprint(record) == arrived.header.fingerprint {
-        succeeds and result == :exact(record)
+        succeeds and result is :exact(found) and found == record
       } else {
         fails
       }
     }
   }
 
-  claim if succeeds and result is :estimate(found) {
-    found.samples.size == shape.sample_count and found.packets_lost == lost.size
+  claim if succeeds and result is :fit(fit) {
+    fit.header == arrived.header and fit.packets_lost == lost.size
   }
 
   known = Equations(arrived.lost_rows(), arrived.header.layout)
   if known.is_determined() {
     :exact(exact.recover(arrived, known.solver()))
   } else {
-    :estimate(estimate.fit(arrived, known).rounded())
+    :fit(estimate.fit(arrived, known))
   }
 }
 

@@ -1,0 +1,115 @@
+// Smooth estimates, as a user of the package sees them.
+
+import math
+import swell { Estimate, Options, SmoothEstimate }
+import ../model { rms_difference }
+
+fn sea() -> List<i32> {
+  List.filled_by(3000, i => {
+    turn = math.tau * F64(i)
+    height = 600.0 * (turn / 24.0).sin()
+      + 250.0 * (turn / 15.4 + 1.0).sin()
+      + 80.0 * (turn / 7.3 + 2.0).sin()
+    i32(height.round().to_int() else panic("it's small"))
+  })
+}
+
+fn rough_readings() -> List<i32> { List.filled_by(3000, i => i32(7919 * i * i % 1009 - 504)) }
+
+fn error_of(found: SmoothEstimate, sent: [i32]) -> F64 {
+  rms_difference(sent, found.samples.map(sample => F64(sample)))
+}
+
+// Returns both estimates, and checks what they have to share.
+fn estimates_from(packets: [List<u8>]) -> (Estimate, SmoothEstimate) {
+  :estimate(plain) = swell.decode(packets) else panic("too much was lost for an exact record")
+  :estimate(found) = swell.decode_smooth(packets) else panic("smoothing changed the label")
+  expect found.plain_error == plain.rms_error and found.rms_signal == plain.rms_signal
+  expect found.packets_lost == plain.packets_lost and found.samples.size == plain.samples.size
+  (plain, found)
+}
+
+fn expect_settled(found: SmoothEstimate, plain_error: Str, ceiling: Str) {
+  expect found.is_settled
+  expect found.plain_error.to_fixed(1) == plain_error
+  expect found.error_ceiling.to_fixed(1) == ceiling
+}
+
+test "a sea that lost 24 packets is off by 3, and not by 182" {
+  expect sea()[..5] == [283, 424, 499, 543, 582]
+  arrived = swell.encode(sea())[24..]
+  (_, found) = estimates_from(arrived)
+  expect_settled(found, "182.3", "363.8")
+  expect found.samples[..4] == [285, 416, 504, 544]
+  expect error_of(found, sea()).to_fixed(1) == "3.0"
+  expect swell.decode_smooth(arrived.reversed().flat_map(bytes => [bytes, bytes]))
+    == :estimate(found)
+}
+
+test "a sea that lost 48 packets is off by 45" {
+  (_, found) = estimates_from(swell.encode(sea())[48..])
+  expect_settled(found, "374.8", "742.0")
+  expect error_of(found, sea()).to_fixed(1) == "45.0"
+}
+
+test "a burst of eight is exact if it's solved, and otherwise nearly so" {
+  packets = swell.encode(sea())
+  expect swell.decode_smooth(packets[8..]) == :exact(sea())
+
+  (_, found) = estimates_from(packets[..5] + packets[13..])
+  expect found.is_settled and found.packets_lost == 8 and found.plain_error.to_fixed(1) == "56.1"
+  expect error_of(found, sea()).to_fixed(1) == "0.7"
+}
+
+test "smoothing makes rough readings worse" {
+  (_, found) = estimates_from(swell.encode(rough_readings())[24..])
+  expect_settled(found, "118.4", "230.7")
+  expect error_of(found, rough_readings()).to_fixed(1) == "163.8"
+}
+
+fn one_wave() -> List<List<u8>> {
+  swell.encode([0, 500, 800, 900, 700, 300], Options { packets: 8, spare: 2 })
+}
+
+test "a short record becomes the least rough one" {
+  (plain, found) = estimates_from(one_wave()[3..])
+  expect plain.samples == [50, 500, 850, 900, 650, 250]
+  expect found.samples == [22, 500, 822, 900, 678, 278]
+  expect_settled(found, "40.8", "63.5")
+}
+
+test "smoothing goes no further than the plain error, and a lucky answer is still an estimate" {
+  (plain, found) = estimates_from(one_wave()[..5])
+  expect plain.samples == [100, 500, 700, 900, 800, 200]
+  expect found.samples == [0, 500, 800, 900, 700, 300]
+  expect_settled(found, "81.6", "163.3")
+}
+
+test "of many straight lines, the nearest is taken" {
+  packets = swell.encode([100, 400, 200, 900], Options { packets: 4, spare: 0 })
+  (plain, found) = estimates_from(packets[3..])
+  expect plain.samples == [150, 150, 150, 650]
+  expect found.samples == [-100, 114, 329, 543]
+  expect_settled(found, "180.3", "343.9")
+}
+
+test "two samples have no roughness, so they stay where they are" {
+  (plain, found) = estimates_from(swell.encode([100, 700], Options { packets: 2, spare: 0 })[..1])
+  expect plain.samples == [400, 400] and found.samples == [400, 400]
+  expect_settled(found, "300.0", "300.0")
+}
+
+test "one packet of a sea runs out of work, and is still within its ceiling" {
+  arrived = swell.encode(sea())[..1]
+  (_, found) = estimates_from(arrived)
+  expect found.samples.size == 3000 and found.packets_lost == 63 and not found.is_settled
+  expect error_of(found, sea()) <= found.error_ceiling <= 2.0 * found.plain_error
+  expect swell.decode_smooth(arrived, 4095) fails :too_large
+}
+
+test "a flat record stays flat, and is still an estimate" {
+  samples = List.filled(3000, i32(-7))
+  (_, found) = estimates_from(swell.encode(samples)[63..])
+  expect found.samples == samples
+  expect_settled(found, "0.0", "0.0")
+}
