@@ -146,10 +146,27 @@ pub fn Model.least_rough(self, basis: [List<F64>]) -> List<F64> {
   record
 }
 
+// Returns the smooth estimate before rounding, and how far it is from the least-squares one.
+pub fn Model.smooth_estimate(self, basis: [List<F64>]) -> (List<F64>, F64) {
+  plain = @estimate(basis)
+  target = @least_rough(basis)
+  error = norm(List.filled_by(plain.size, i => F64(@centered[i] + @mean) - plain[i]))
+  way = List.filled_by(plain.size, i => target[i] - plain[i])
+  part = if norm(way) > error { error / norm(way) } else { 1.0 }
+  moved = part * norm(way) / F64(plain.size).sqrt()
+  (List.filled_by(plain.size, i => plain[i] + part * way[i]), moved)
+}
+
+// Whether a sample is within a margin of an ideal one, once that's limited to 32 bits.
+pub fn is_within(sample: i32, ideal: F64, margin: F64) -> Bool {
+  (F64(sample) - ideal.clamp(-2_147_483_648.0, 2_147_483_647.0)).abs() <= margin
+}
+
 // An orthonormal basis for all that's at right angles to this one.
 fn complement(basis: [List<F64>], size: Size) -> List<List<F64>> {
   var all = copy basis
   for at in 0..size {
+    if all.size == size { break }
     rest = without(List.filled_by(size, i => if i == at { 1.0 } else { 0.0 }), all)
     if norm(rest) > 1e-2 { all.push(unit(rest)) }
   }

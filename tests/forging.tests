@@ -15,9 +15,9 @@ data Forgery {
 }
 
 // The layout is any that the header can describe, and seldom one that `encode` would choose.
-fn any_forgery() -> Forgery {
+fn any_forgery(max_padded_bits: Int = 15) -> Forgery {
   packet_bits = Sim.below(9)
-  row_bits = Sim.below(min(10, 16 - packet_bits))
+  row_bits = Sim.below(min(10, max_padded_bits + 1 - packet_bits))
   row_size = 1 << row_bits
   room = row_size << packet_bits
   full_rows = Sim.below(1 << packet_bits) * row_size
@@ -55,18 +55,22 @@ fn Forgery.packet(self, number: Int, edit rng: random.Rng) -> List<u8> {
   bytes
 }
 
-test "forged packets of any layout get a sound answer, or are refused" (seed: u32) {
-  forgery = any_forgery()
-  count = 1 << forgery.packet_bits
+// Returns the packets that arrive, and how many are lost.
+fn Forgery.delivery(self, seed: u32) -> (List<List<u8>>, Int) {
+  count = 1 << @packet_bits
   var rng = random.new(seed), packets = List<List<u8>>()
-  for number in 0..count { packets.push(forgery.packet(number, edit rng)) }
-  for bytes in packets {
-    expect swell.inspect(bytes).sample_count == forgery.sample_count
-  }
+  for number in 0..count { packets.push(@packet(number, edit rng)) }
+  for bytes in packets { expect swell.inspect(bytes).sample_count == @sample_count }
 
   rng.shuffle(edit packets)
   lost = sim.one_of([0, min(3, count - 1), Sim.below(count), count - 1])
-  decoded = swell.decode(packets[lost..]) catch :inconsistent { return }
+  (packets.split_off(lost), lost)
+}
+
+test "forged packets of any layout get a sound answer, or are refused" (seed: u32) {
+  forgery = any_forgery()
+  (arrived, lost) = forgery.delivery(seed)
+  decoded = swell.decode(arrived) catch :inconsistent { return }
   match decoded {
     :exact(found) => {
       var bytes = List<u8>()
@@ -76,6 +80,24 @@ test "forged packets of any layout get a sound answer, or are refused" (seed: u3
     :estimate(found) => {
       expect found.samples.size == forgery.sample_count and found.packets_lost == lost
       expect found.rms_signal.is_finite() and 0.0 <= found.rms_error <= found.rms_signal
+    }
+  }
+}
+
+// These are shorter, since each may take thousands of steps.
+test "smoothing forged packets changes no label or failure, and gives sound numbers" (seed: u32) {
+  (arrived, _) = any_forgery(max_padded_bits: 9).delivery(seed)
+  decoded = swell.decode(arrived) catch :inconsistent {
+    expect swell.decode_smooth(arrived) fails :inconsistent
+    return
+  }
+
+  match decoded {
+    :exact(samples) => expect swell.decode_smooth(arrived) == :exact(samples)
+    :estimate(plain) => {
+      :estimate(found) = swell.decode_smooth(arrived) else panic("smoothing changed the label")
+      expect found.samples.size == plain.samples.size
+      expect plain.rms_error <= found.error_ceiling <= 2.0 * plain.rms_error
     }
   }
 }
@@ -97,6 +119,7 @@ test "a small packet that describes a huge record is refused, however few sample
   bytes.put_le32(crc.crc32c(0, bytes))
   expect swell.inspect(bytes).sample_count == sample_count
   expect swell.decode([bytes], swell.plan(3000).padded_size) fails :too_large
+  expect swell.decode_smooth([bytes], swell.plan(3000).padded_size) fails :too_large
 }
 
 test "a limit lets in the record that it was planned for, and no longer rows" {

@@ -2,7 +2,7 @@
 
 import random
 import swell { Options }
-import ../model { Model, Shape, noise, rms_difference }
+import ../model { Model, Shape, is_within, noise, rms_difference }
 
 // A longer search found these. Each has a bit for each of 256 packets, which is set if it's lost.
 const hard_losses: List<(Int, List<u64>)> = [
@@ -23,6 +23,10 @@ test "one loss too many gives an estimate, whose error is as reported" {
   :estimate(found) = swell.decode(arrived) else panic("more were lost than are spare")
   error = rms_difference(samples, found.samples.map(sample => F64(sample)))
   expect (found.rms_error - error).abs() <= 0.5 + 1e-6 * found.rms_signal
+
+  :estimate(smooth) = swell.decode_smooth(arrived) else panic("smoothing changed the label")
+  smooth_error = rms_difference(samples, smooth.samples.map(sample => F64(sample)))
+  expect smooth.is_settled and smooth_error <= smooth.error_ceiling + 0.5 + 1e-6 * found.rms_signal
 }
 
 // Finds as many rows to lose as there are equations, such that the equations only just fix them.
@@ -77,12 +81,19 @@ fn expect_least_squares(shape: Shape, lost_rows: [Int], seed: u32) {
     swell.decode(numbers.map(i => packets[i])) else panic("more were lost than are spare")
 
   model = Model(samples, shape, seed)
-  ideal = model.estimate(model.basis(numbers, tolerance: 0.0))
+  basis = model.basis(numbers, tolerance: 0.0)
+  ideal = model.estimate(basis)
   margin = 0.5 + 1e-6 * found.rms_signal
   expect (found.rms_error - rms_difference(samples, ideal)).abs() <= margin
   for i, sample in found.samples {
     expect (F64(sample) - ideal[i].clamp(-2_147_483_648.0, 2_147_483_647.0)).abs() <= margin
   }
+
+  :estimate(smooth) =
+    swell.decode_smooth(numbers.map(i => packets[i])) else panic("smoothing changed the label")
+  (smooth_ideal, _) = model.smooth_estimate(basis)
+  expect smooth.is_settled
+  for i, sample in smooth.samples { expect is_within(sample, smooth_ideal[i], margin) }
 }
 
 // There are two sets of equations that an estimate solves: the padding's, and those with the end of
