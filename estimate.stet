@@ -36,6 +36,9 @@ pub type Fit {
 
   // Whether the last row ends in padding that says more than the rows of padding do.
   pub readonly uses_last_row_end: Bool,
+
+  // How many more independent equations it would take to determine the record.
+  pub readonly missing_equations: Int,
 }
   claim @scrambled_rows.size == @header.layout.data_row_count() * @header.layout.row_size
   claim @header.layout.sample_count > 0
@@ -72,6 +75,7 @@ pub fn fit(arrived: Arrivals, known: Equations) -> Fit fails DecodeError {
   estimate_energy = math.dot(rows, rows)
   if estimate_energy > 1.001 * header.energy() { fail :inconsistent }
   count = F64(layout.sample_count)
+  used_end = if uses_last_row_end { layout.row_size - layout.last_row_size() } else { 0 }
   Fit {
     header,
     scrambled_rows: rows,
@@ -80,6 +84,7 @@ pub fn fit(arrived: Arrivals, known: Equations) -> Fit fails DecodeError {
     packets_lost: known.lost_rows.size,
     projection,
     uses_last_row_end,
+    missing_equations: (known.lost_rows.size - known.rank()) * layout.row_size - used_end,
   }
 }
 

@@ -26,13 +26,16 @@ test "a change loses just its part along the equations that arrived" (seed: u32)
   if known.is_determined() { return }
 
   var change = List.filled_by(sample_count, _ => rng.float() - 0.5), expected = copy change
-  for direction in Model(samples, Shape { sample_count, packet_count, row_size }, seed)
-      .basis(numbers) {
+  basis = Model(samples, Shape { sample_count, packet_count, row_size }, seed).basis(numbers)
+  for direction in basis {
     overlap = math.dot(change, direction)
     for i in 0..sample_count { expected[i] -= overlap * direction[i] }
   }
 
-  var freedom = Freedom(estimate.fit(arrived, known))
+  fit = estimate.fit(arrived, known)
+  expect fit.missing_equations == sample_count - basis.size
+
+  var freedom = Freedom(fit)
   freedom.restrict(edit change)
   for i, value in change { expect (value - expected[i]).abs() <= 1e-10 }
 }

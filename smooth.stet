@@ -15,6 +15,9 @@ pub data SmoothEstimate {
   // rounding as an Estimate's rms_error. It's plain_error, plus how far smoothing moved them.
   error_ceiling: F64,
 
+  // A guess at the real error, from zero to the ceiling. README.md gives the rule, and its limits.
+  likely_error: F64,
+
   // False if the work ran out first. The samples are then the best so far, and the rest still
   // holds.
   is_settled: Bool,
@@ -38,15 +41,35 @@ pub fn improve(fit: Fit) -> SmoothEstimate {
   add_multiple(edit values, if is_too_far { fit.rms_error / distance } else { 1.0 }, found.change)
   moved = if is_too_far { fit.rms_error } else { distance }
 
+  // The real error can't be nearer to zero, or further from it, than these.
+  error_floor = fit.rms_error - moved
+  error_ceiling = fit.rms_error + moved
+
   mean = F64(fit.header.mean)
   SmoothEstimate {
     samples: values.map(value => estimate.nearest_sample(value + mean)),
-    error_ceiling: fit.rms_error + moved,
+    error_ceiling,
+    likely_error: min(max(guessed_error(values, fit), error_floor), error_ceiling),
     is_settled: found.is_settled,
     plain_error: fit.rms_error,
     rms_signal: fit.rms_signal,
     packets_lost: fit.packets_lost,
   }
+}
+
+// Smoothing's error comes from the sent record's fourth differences, which are its roughness's
+// slope. A small loss sees the square root of its share of them, and undoes that by moving a sixth
+// as far. The last factor, which makes up for larger losses, was fitted to measurements.
+fn guessed_error(values: [F64], fit: Fit) -> F64 {
+  // A cubic can fit four equations and has no fourth differences, so they'd tell us nothing.
+  if values.size - fit.missing_equations <= 4 { return fit.rms_error }
+
+  fourth_differences = List.filled_by(values.size - 4, i => {
+    values[i] - 4.0 * values[i + 1] + 6.0 * values[i + 2] - 4.0 * values[i + 3] + values[i + 4]
+  })
+
+  missing = F64(fit.missing_equations) / F64(values.size)
+  rms(fourth_differences) * missing.sqrt() / 6.0 / (1.0 - missing).powi(2)
 }
 
 // The steps that a search needs depend on the share of the equations that's missing, and not on the

@@ -98,6 +98,7 @@ test "smoothing forged packets changes no label or failure, and gives sound numb
       :estimate(found) = swell.decode_smooth(arrived) else panic("smoothing changed the label")
       expect found.samples.size == plain.samples.size
       expect plain.rms_error <= found.error_ceiling <= 2.0 * plain.rms_error
+      expect 0.0 <= found.likely_error <= found.error_ceiling
     }
   }
 }

@@ -38,6 +38,7 @@ fn expect_as_modeled(samples: [i32], options: Options, numbers: [Int]) -> Bool {
   margin = 0.501 + 1e-6 * found.rms_signal
   error = rms_difference(samples, found.samples.map(sample => F64(sample)))
   expect error - margin <= found.error_ceiling <= 2.0 * found.plain_error
+  expect 0.0 <= found.likely_error <= found.error_ceiling
   if not found.is_settled { return false }
 
   (ideal, moved) = model.smooth_estimate(basis)

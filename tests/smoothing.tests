@@ -2,7 +2,7 @@
 
 import math
 import swell { Estimate, Options, SmoothEstimate }
-import ../model { rms_difference }
+import ../model { noise, rms_difference }
 
 fn sea() -> List<i32> {
   List.filled_by(3000, i => {
@@ -26,6 +26,7 @@ fn estimates_from(packets: [List<u8>]) -> (Estimate, SmoothEstimate) {
   :estimate(found) = swell.decode_smooth(packets) else panic("smoothing changed the label")
   expect found.plain_error == plain.rms_error and found.rms_signal == plain.rms_signal
   expect found.packets_lost == plain.packets_lost and found.samples.size == plain.samples.size
+  expect 0.0 <= found.likely_error <= found.error_ceiling
   (plain, found)
 }
 
@@ -35,6 +36,10 @@ fn expect_settled(found: SmoothEstimate, plain_error: Str, ceiling: Str) {
   expect found.error_ceiling.to_fixed(1) == ceiling
 }
 
+fn expect_good_guess(found: SmoothEstimate, sent: [i32]) {
+  expect 0.5 <= found.likely_error / error_of(found, sent) <= 2.0
+}
+
 test "a sea that lost 24 packets is off by 3, and not by 182" {
   expect sea()[..5] == [283, 424, 499, 543, 582]
   arrived = swell.encode(sea())[24..]
@@ -42,6 +47,7 @@ test "a sea that lost 24 packets is off by 3, and not by 182" {
   expect_settled(found, "182.3", "363.8")
   expect found.samples[..4] == [285, 416, 504, 544]
   expect error_of(found, sea()).to_fixed(1) == "3.0"
+  expect_good_guess(found, sea())
   expect swell.decode_smooth(arrived.reversed().flat_map(bytes => [bytes, bytes]))
     == :estimate(found)
 }
@@ -50,6 +56,7 @@ test "a sea that lost 48 packets is off by 45" {
   (_, found) = estimates_from(swell.encode(sea())[48..])
   expect_settled(found, "374.8", "742.0")
   expect error_of(found, sea()).to_fixed(1) == "45.0"
+  expect_good_guess(found, sea())
 }
 
 test "a burst of eight is exact if it's solved, and otherwise nearly so" {
@@ -61,10 +68,21 @@ test "a burst of eight is exact if it's solved, and otherwise nearly so" {
   expect error_of(found, sea()).to_fixed(1) == "0.7"
 }
 
-test "smoothing makes rough readings worse" {
+test "smoothing makes rough readings worse, and the likely error shows it" {
   (_, found) = estimates_from(swell.encode(rough_readings())[24..])
   expect_settled(found, "118.4", "230.7")
   expect error_of(found, rough_readings()).to_fixed(1) == "163.8"
+  expect found.likely_error > found.plain_error
+}
+
+test "the likely error is a good guess for smooth, noisy and rough readings" {
+  static = noise(3000, 6, 1)
+  heights = sea()
+  noisy_sea = List.filled_by(3000, i => heights[i] + static[i])
+  samples = each(heights, noisy_sea, rough_readings())
+  lost = each(18, 32, 44, 54)
+  (_, found) = estimates_from(swell.encode(samples, Options { record_id: u32(lost) })[lost..])
+  expect_good_guess(found, samples)
 }
 
 fn one_wave() -> List<List<u8>> {
@@ -91,6 +109,9 @@ test "of many straight lines, the nearest is taken" {
   expect plain.samples == [150, 150, 150, 650]
   expect found.samples == [-100, 114, 329, 543]
   expect_settled(found, "180.3", "343.9")
+
+  // A line fits so few equations whatever was sent, so its smoothness is no comfort.
+  expect found.likely_error == found.plain_error
 }
 
 test "two samples have no roughness, so they stay where they are" {
