@@ -41,13 +41,14 @@ pub type Fit {
   pub readonly missing_equations: Int,
 }
   claim @scrambled_rows.size == @header.layout.data_row_count() * @header.layout.row_size
-  claim @header.layout.sample_count > 0
+  claim @header.layout.sample_count > 0 and 0 <= @missing_equations <= layout.max_padded_size
+  claim not (@rms_error < 0.0)
 
 pub fn fit(arrived: Arrivals, known: Equations) -> Fit fails DecodeError {
   require not known.is_determined()
   proved require known.layout == arrived.header.layout,
     known.rank() <= known.layout.padding_rows().size
-  proved require known.is_complete()
+  proved require known.is_complete(), known.lost_rows.size <= known.layout.packet_count
 
   claim never panics
   claim if succeeds {
@@ -91,6 +92,7 @@ pub fn fit(arrived: Arrivals, known: Equations) -> Fit fails DecodeError {
 pub fn Fit.rounded(take self) -> Estimate {
   claim never panics
   claim result.samples.size == @header.layout.sample_count and result.packets_lost == @packets_lost
+  claim identical((result.rms_error, result.rms_signal), (@rms_error, @rms_signal))
 
   Fit { header, scrambled_rows, rms_error, rms_signal, packets_lost, .. } = take self
   Estimate { samples: samples_of(scrambled_rows, header), rms_error, rms_signal, packets_lost }

@@ -122,8 +122,30 @@ spec fn layout_of(sample_count: Size, options: Options) -> Layout {
   layout.plan(sample_count, count, spare) else nothing
 }
 
+// Whatever bytes arrive, asking for smoothing changes no failure, no label and no exact record. Nor
+// does it change what's said of the plain estimate.
+pub proof fn smoothing_only_changes_estimates(packets: [List<u8>], limit: Size) {
+  claim (swell.decode_smooth(packets, limit) succeeds) == (swell.decode(packets, limit) succeeds)
+
+  claim if swell.decode(packets, limit) fails first {
+    if swell.decode_smooth(packets, limit) fails second { first == second }
+  }
+
+  claim if swell.decode(packets, limit) returns decoded {
+    if swell.decode_smooth(packets, limit) returns smoothed {
+      match decoded {
+        :exact(samples) => smoothed is :exact(same) and same == samples
+        :estimate(plain) => smoothed is :estimate(found)
+          and found.samples.size == plain.samples.size
+          and found.packets_lost == plain.packets_lost
+          and identical((found.plain_error, found.rms_signal), (plain.rms_error, plain.rms_signal))
+      }
+    }
+  }
+}
+
 // Given the same packets, in any order and with any duplicates, `decode` has the same result or the
-// same failure.
+// same failure. So does `decode_smooth`.
 pub proof fn order_and_duplicates_are_ignored(a: [List<u8>], b: [List<u8>], limit: Size) {
   require every bytes in a { b.has(bytes) }
   require every bytes in b { a.has(bytes) }
@@ -138,6 +160,18 @@ pub proof fn order_and_duplicates_are_ignored(a: [List<u8>], b: [List<u8>], limi
 
   claim if swell.decode(a, limit) fails _ {
     if swell.decode(b, limit) returns _ { false }
+  }
+
+  claim if swell.decode_smooth(a, limit) returns first {
+    if swell.decode_smooth(b, limit) returns second { identical(first, second) }
+  }
+
+  claim if swell.decode_smooth(a, limit) fails first {
+    if swell.decode_smooth(b, limit) fails second { first == second }
+  }
+
+  claim if swell.decode_smooth(a, limit) fails _ {
+    if swell.decode_smooth(b, limit) returns _ { false }
   }
 
   if arrivals.undamaged(a) returns packets_a {

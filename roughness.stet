@@ -22,6 +22,7 @@ pub fn search(start: [F64], take freedom: Freedom, max_steps: Size) -> Search {
 
   claim never panics
   claim result.change.size == start.size
+  claim Freedom.restrict.calls.size <= max_steps
 
   var allowed = freedom
   var change = List.filled(start.size, 0.0), direction = copy change, slope = copy change

@@ -28,33 +28,49 @@ pub data SmoothEstimate {
   packets_lost: Int,
 }
 
+pub spec fn are_ordered(plain_error: F64, likely_error: F64, ceiling: F64) -> Bool {
+  not plain_error.is_finite()
+    or (plain_error <= ceiling <= plain_error + plain_error and 0.0 <= likely_error <= ceiling)
+}
+
 pub fn improve(fit: Fit) -> SmoothEstimate {
   claim never panics
   claim result.samples.size == fit.header.layout.sample_count
+  claim result.packets_lost == fit.packets_lost
+  claim identical((result.plain_error, result.rms_signal), (fit.rms_error, fit.rms_signal))
+  claim are_ordered(result.plain_error, result.likely_error, result.error_ceiling)
 
   var values = fit.centered_samples()
   found = roughness.search(values, Freedom(fit), max_steps(fit.header.layout))
 
   // The record that was sent is exactly rms_error away, so there's no sense in going further.
   distance = rms(found.change)
-  is_too_far = distance > fit.rms_error
-  add_multiple(edit values, if is_too_far { fit.rms_error / distance } else { 1.0 }, found.change)
-  moved = if is_too_far { fit.rms_error } else { distance }
+  is_near = distance <= fit.rms_error
+  add_multiple(edit values, if is_near { 1.0 } else { fit.rms_error / distance }, found.change)
+  moved = if is_near { distance } else { fit.rms_error }
 
-  // The real error can't be nearer to zero, or further from it, than these.
-  error_floor = fit.rms_error - moved
-  error_ceiling = fit.rms_error + moved
-
+  (likely_error, error_ceiling) = errors_after(moved, fit.rms_error, guessed_error(values, fit))
   mean = F64(fit.header.mean)
   SmoothEstimate {
     samples: values.map(value => estimate.nearest_sample(value + mean)),
     error_ceiling,
-    likely_error: min(max(guessed_error(values, fit), error_floor), error_ceiling),
+    likely_error,
     is_settled: found.is_settled,
     plain_error: fit.rms_error,
     rms_signal: fit.rms_signal,
     packets_lost: fit.packets_lost,
   }
+}
+
+// Returns the likely error and the ceiling. A move can't change the error by more than its length.
+fn errors_after(moved: F64, plain_error: F64, guess: F64) -> (F64, F64) {
+  proved require not plain_error.is_finite() or 0.0 <= moved <= plain_error
+
+  claim are_ordered(plain_error, result.0, result.1)
+
+  floor = plain_error - moved
+  ceiling = plain_error + moved
+  (if guess < floor { floor } else if guess <= ceiling { guess } else { ceiling }, ceiling)
 }
 
 // Smoothing's error comes from the sent record's fourth differences, which are its roughness's

@@ -10,6 +10,7 @@ import ./estimate
 import ./exact
 import ./layout { Layout }
 import ./packet
+import ./roughness
 import ./smooth
 import ./summary
 
@@ -164,8 +165,18 @@ pub fn decode_smooth(
   packets: [List<u8>],
   max_padded_size: Size = system.default_decode_limit,
 ) -> SmoothDecoded fails DecodeError {
+  // No bytes can crash the receiver, or make the search take more than its steps.
   claim never panics
   claim terminates
+  claim roughness.search.calls.size <= 1
+  claim before roughness.search(start, _, steps) { start.size <= max_padded_size and steps <= 4000 }
+
+  // No work is done on a record that's over the limit.
+  claim before rebuild(arrived) { arrived.header.layout.padded_size() <= max_padded_size }
+
+  claim if succeeds and result is :estimate(found) {
+    smooth.are_ordered(found.plain_error, found.likely_error, found.error_ceiling)
+  }
 
   match take solve(packets, max_padded_size) {
     :exact(samples) => :exact(samples)
