@@ -1,5 +1,5 @@
 // Sends 25 minutes of a buoy's readings over a link that gets worse and worse, and draws the first
-// three waves of what arrives.
+// three waves of what arrives, as both kinds of estimate have them.
 
 import math
 import random
@@ -46,10 +46,18 @@ fn main() {
         error = found.rms_error.to_fixed(0)
         signal = found.rms_signal.to_fixed(0)
         Console.print(
-          "\n{lost} lost: an estimate, with {error} mm of noise on {signal} mm of waves"
+          "\n{lost} lost: a plain estimate, with {error} mm of noise on {signal} mm of waves"
         )
         draw(found.samples)
       }
+    }
+
+    if swell.decode_smooth(packets[lost..]) is :estimate(found) {
+      likely = found.likely_error.to_fixed(0)
+      ceiling = found.error_ceiling.to_fixed(0)
+      kind = if found.is_settled { "a smooth estimate" } else { "an unsettled smooth estimate" }
+      Console.print("{lost} lost: {kind}, likely off by {likely} mm, and at most by {ceiling} mm")
+      draw(found.samples)
     }
   }
 }
