@@ -1,5 +1,5 @@
 // Times each path through the package, from a buoy's record up to the longest that's allowed, and
-// checks each answer. It exits with 1 if one is wrong.
+// checks each of `decode`'s answers. It exits with 1 if one is wrong.
 
 import math
 import random
@@ -58,6 +58,22 @@ fn run(sample_count: Size, packet_count: Size, bits: Int) -> Bool {
   all_right
 }
 
+// Smoothing takes more steps the more is lost, and with one packet it takes all that it may.
+fn time_smoothing(sample_count: Size, packet_count: Size) {
+  var rng = random.new(1)
+  samples = List.filled_by(sample_count, _ => i32(rng.below(4096)))
+  packets = swell.encode(samples, Options { packets: packet_count })
+  Console.print("{sample_count} samples in {packet_count} packets, smoothed")
+  for lost in [packet_count / 2, packet_count * 3 / 4, packet_count - 1] {
+    time("decode_smooth, {lost} lost", sample_count, () => {
+      match swell.decode_smooth(packets[lost..]) catch e { panic("{e}") } {
+        :exact(found) => found.size
+        :estimate(found) => found.samples.size
+      }
+    })
+  }
+}
+
 fn main() -> u8 {
   results = [
     run(3000, 64, 12),
@@ -65,5 +81,8 @@ fn main() -> u8 {
     run(750_000, 64, 16),
     run(12_582_911, 256, 30),
   ]
+
+  time_smoothing(3000, 64)
+  time_smoothing(48_000, 256)
   if results.has(false) { 1 } else { 0 }
 }
