@@ -81,7 +81,10 @@ test "an estimate from very few equations is right if it's said to be settled" (
   packets = 32 << rng.below(4)
   samples = kind.samples(20 + rng.below(min(packets, 160)), seed)
   numbers = some_numbers(1 + rng.below(4), packets, edit rng)
-  _ = expect_as_modeled(samples, Options { packets, spare: 0, record_id: seed }, numbers)
+  is_settled = expect_as_modeled(samples, Options { packets, spare: 0, record_id: seed }, numbers)
+
+  // More packets get fewer steps, which may not be enough.
+  expect is_settled or packets > 64
 }
 
 test "records of several blocks are smoothed as the model says" {
