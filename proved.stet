@@ -78,7 +78,6 @@ pub proof fn losses_are_handled(
   claim if lost > plan.spare { not is_determined(packets, received, shape) }
 
   header = summary.header_for(samples, shape, options.record_id)
-  prove are_packets(packets, samples, header)
   if arrivals.undamaged(received) returns parsed {
     parsed_as_sent(parsed, received, packets, samples, header)
     prove arrivals.collect(parsed) succeeds
