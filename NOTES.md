@@ -1,9 +1,13 @@
 # Notes
 
 ## Open questions
-None.
+- What if two records tie for the most packets? The ticket doesn't say. The batch is still refused as
+  mixed, since neither has the most, and nothing in it says which one the receiver wanted.
+- Is a forgery of a packet that also arrived a second packet? Here it isn't, so copies of one stray
+  can't outvote a record, even if they differ. They only matter if their record is chosen.
 
 ## Rules that must always hold
+The first five are about the record that's chosen from a batch, except that 2 covers the choice too.
 1. When every packet arrives, I get my samples back exactly.
 2. The order in which packets arrive, and how often each does, never changes any part of what I get.
 3. A record is never called exact unless the packets that arrived determine it, and then it's the
@@ -18,13 +22,17 @@ None.
    for rounding as the plain error. The ceiling is never over twice the plain error.
 9. Asking for smoothing never changes whether a record is exact, an estimate or refused, or why it's
    refused.
+10. Nothing from another record ever gets into my samples, or into what I'm told about them. I get
+    what the chosen record's packets would give alone, even if that's a failure.
+11. A batch from a single record gets the same answer as before strays were ignored, as fast.
 
 ## Other rules
 - The sender chooses how many packets there are, and the least number of them that are spare. All
   the padding is used to solve for losses, including any that rounding up adds.
-- A mix of records is refused, since picking one would let the order of arrival decide. So one stray
-  packet costs a whole record, unless the sender gives each record its own id and the receiver sorts
-  by it. The default id is always 0.
+- From a batch with several records, the one with the most packets is chosen. Each packet number
+  counts once, and a damaged packet doesn't count. Being complete, or within the limit, is no help.
+- Thousands of strays don't make decoding slow, whatever sizes their records have.
+- The default id is always 0.
 - "Across the whole record" means every stretch of time. A few closely related losses put all of
   their error in some of the samples, at regular intervals, and leave the others exact.
 - With more than 37 losses, a determined record may be called an estimate, by a chance of about one
