@@ -209,3 +209,14 @@ pub fn noise(size: Size, bits: Int, seed: Int) -> List<i32> {
   var rng = random.new(seed)
   List.filled_by(size, _ => i32(rng.below(1 << bits) - (1 << (bits - 1))))
 }
+
+// A stretch of a sea that has three waves.
+pub fn sea_from(start: Int, size: Size) -> List<i32> {
+  List.filled_by(size, i => {
+    turn = math.tau * F64(start + i)
+    height = 600.0 * (turn / 24.0).sin()
+      + 250.0 * (turn / 15.4 + 1.0).sin()
+      + 80.0 * (turn / 7.3 + 2.0).sin()
+    i32(height.round().to_int() else panic("it's small"))
+  })
+}

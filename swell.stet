@@ -12,6 +12,7 @@ import ./layout { Layout }
 import ./packet
 import ./roughness
 import ./smooth
+import ./strays
 import ./summary
 
 pub data Options {
@@ -135,6 +136,9 @@ pub type Decoded = exact(List<i32>) | estimate(Estimate)
 // Rebuilds a record from whichever of its packets arrived, in any order and with any duplicates. A
 // damaged packet counts as lost.
 //
+// If the packets are from several records, it decodes the one that has the most, as if the others
+// weren't there. That may not be the record that you wanted. A tie fails with :mixed_records.
+//
 // One small packet can describe a record that takes seconds or 200 MB to decode, even one with no
 // samples. So if others can send you packets, pass the `padded_size` from the plan for the longest
 // record that you expect. A larger one fails with :too_large, before any work is done on it.
@@ -188,7 +192,9 @@ pub fn decode_smooth(
 type Solved = exact(List<i32>) | fit(estimate.Fit)
 
 fn solve(packets: [List<u8>], max_padded_size: Size) -> Solved fails DecodeError {
-  collected = arrivals.collect(arrivals.undamaged(packets))
+  var parsed = arrivals.undamaged(packets)
+  strays.drop(edit parsed)
+  collected = arrivals.collect(parsed)
   if collected.header.layout.padded_size() > max_padded_size { fail :too_large }
   rebuild(collected)
 }

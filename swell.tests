@@ -122,8 +122,10 @@ test "there's no record without a packet" {
 test "records aren't mixed, even if they have the same id, length, mean and energy" {
   first = encode([1, 2, 3, 4], Options { packets: 4 })
   second = encode([4, 3, 2, 1], Options { packets: 4 })
-  expect decode(first + [second[0]]) fails :mixed_records
-  expect decode([second[0]] + first) fails :mixed_records
+  expect decode(first + [second[0]]) == :exact([1, 2, 3, 4])
+  expect decode([second[0]] + first) == :exact([1, 2, 3, 4])
+  expect decode(first[..2] + [second[2]]) == decode(first[..2])
+  expect decode(first[..2] + second[2..]) fails :mixed_records
 }
 
 // Changes a byte, and mends the checksum.

@@ -1,18 +1,9 @@
 // Smooth estimates, as a user of the package sees them.
 
-import math
 import swell { Estimate, Options, SmoothEstimate }
-import ../model { noise, rms_difference }
+import ../model { noise, rms_difference, sea_from }
 
-fn sea() -> List<i32> {
-  List.filled_by(3000, i => {
-    turn = math.tau * F64(i)
-    height = 600.0 * (turn / 24.0).sin()
-      + 250.0 * (turn / 15.4 + 1.0).sin()
-      + 80.0 * (turn / 7.3 + 2.0).sin()
-    i32(height.round().to_int() else panic("it's small"))
-  })
-}
+fn sea() -> List<i32> { sea_from(0, 3000) }
 
 fn rough_readings() -> List<i32> { List.filled_by(3000, i => i32(7919 * i * i % 1009 - 504)) }
 
