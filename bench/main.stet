@@ -74,6 +74,20 @@ fn time_smoothing(sample_count: Size, packet_count: Size) {
   }
 }
 
+// Each stray is from a record of its own, which makes the most to count.
+fn time_strays(stray_count: Size) {
+  var batch = swell.encode(List.filled_by(3000, i => i32(i)))
+  for id in 1..=stray_count {
+    batch.push(swell.encode([1, 2, 3], Options { record_id: u32(id) })[0])
+  }
+
+  Console.print("3000 samples in 64 packets, and {stray_count.with_noun("stray", "strays")}")
+  time("decode, 0 lost, exact", 3000, () => {
+    :exact(found) = swell.decode(batch) catch e { panic("{e}") } else panic("nothing was lost")
+    found.size
+  })
+}
+
 fn main() -> u8 {
   results = [
     run(3000, 64, 12),
@@ -84,5 +98,7 @@ fn main() -> u8 {
 
   time_smoothing(3000, 64)
   time_smoothing(48_000, 256)
+  time_strays(1)
+  time_strays(20_000)
   if results.has(false) { 1 } else { 0 }
 }

@@ -1,6 +1,7 @@
 // Batches with packets from several records, as a user of the package sees them.
 
 import crc
+import random
 import swell { Options }
 import ../model { sea_from }
 
@@ -121,4 +122,54 @@ test "a record can have 256 packets to another's 255" {
   options = Options { packets: 256 }
   batch = swell.encode(record_b(), options)[1..] + swell.encode(record_a(), options)
   expect_exact(batch, record_a())
+}
+
+// Each of these differs from the first in just one thing that its sender chose.
+fn similar_records() -> List<List<List<u8>>> {
+  [
+    swell.encode([10, 20, 30, 40, 50], Options { packets: 8 }),
+    swell.encode([50, 40, 30, 20, 10], Options { packets: 8 }),
+    swell.encode([10, 20, 30, 40, 50, 30], Options { packets: 8 }),
+    swell.encode([10, 20, 30, 40, 50], Options { packets: 8, record_id: 1 }),
+    swell.encode([10, 20, 30, 40, 50], Options { packets: 8, spare: 4 }),
+    swell.encode([10, 20, 30, 40, 50], Options { packets: 4 }),
+  ]
+}
+
+// The test knows which record each packet came from, so it never compares headers.
+test "any batch gets the answer of the record that has the most packets" (seed: u32) {
+  var rng = random.new(seed), batch = List<List<u8>>()
+  var most = 0, leaders = List<List<List<u8>>>()
+  for packets in similar_records() {
+    var heard = List<List<u8>>(), count = 0
+    share = rng.float()
+    for bytes in packets {
+      if rng.chance(0.3) { batch.push(damaged(bytes)) }
+      if not rng.chance(share) { continue }
+      count += 1
+      for _ in 0..=rng.below(3) {
+        heard.push(if rng.chance(0.03) { forged(bytes) } else { bytes })
+      }
+    }
+
+    batch.extend(heard)
+    if count > most { leaders.clear() }
+    most = max(most, count)
+    if count == most { leaders.push(heard) }
+  }
+
+  rng.shuffle(edit batch)
+  limit = if rng.chance(0.5) { 8 } else { 16 }
+  [alone] = leaders else {
+    expect_refused(batch, if most == 0 { :no_packets } else { :mixed_records }, limit)
+    return
+  }
+
+  expected = swell.decode(alone, limit) catch reason {
+    expect_refused(batch, reason, limit)
+    return
+  }
+
+  expect swell.decode(batch, limit) == expected
+  expect swell.decode_smooth(batch, limit) == swell.decode_smooth(alone, limit)
 }
