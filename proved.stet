@@ -8,6 +8,7 @@ import ./equations
 import ./layout { Layout }
 import ./packet
 import ./sent
+import ./strays
 import ./summary
 import ./swell { Options }
 
@@ -177,14 +178,9 @@ pub proof fn order_and_duplicates_are_ignored(a: [List<u8>], b: [List<u8>], limi
     if arrivals.undamaged(b) returns packets_b {
       prove every each in packets_a { packets_b.has(each) }
       prove every each in packets_b { packets_a.has(each) }
-      prove packets_a.is_empty() or packets_b.has(packets_a[0])
-      prove packets_b.is_empty() or packets_a.has(packets_b[0])
-      if arrivals.collect(packets_a) returns x {
-        if arrivals.collect(packets_b) returns y {
-          prove x.header == y.header
-          prove every i in 0..x.bodies.size { x.bodies[i] == y.bodies[i] }
-          prove identical(x, y)
-        }
+      strays.order_is_ignored(packets_a, packets_b)
+      if strays.filter_out(packets_a) returns kept_a {
+        if strays.filter_out(packets_b) returns kept_b { collected_alike(kept_a, kept_b) }
       }
     }
   }

@@ -192,9 +192,7 @@ pub fn decode_smooth(
 type Solved = exact(List<i32>) | fit(estimate.Fit)
 
 fn solve(packets: [List<u8>], max_padded_size: Size) -> Solved fails DecodeError {
-  var parsed = arrivals.undamaged(packets)
-  strays.drop(edit parsed)
-  collected = arrivals.collect(parsed)
+  collected = arrivals.collect(strays.filter_out(arrivals.undamaged(packets)))
   if collected.header.layout.padded_size() > max_padded_size { fail :too_large }
   rebuild(collected)
 }

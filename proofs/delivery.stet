@@ -106,3 +106,31 @@ proof fn same_losses(
 
   equations.only_rows_matter(rows, lost_rows(packets, received, shape), shape)
 }
+
+spec fn are_same_packets(a: [packet.Packet], b: [packet.Packet]) -> Bool {
+  (every each in a { b.has(each) }) and every each in b { a.has(each) }
+}
+
+proof fn collected_alike(a: [packet.Packet], b: [packet.Packet]) {
+  require are_same_packets(a, b)
+
+  claim (arrivals.collect(a) succeeds) == (arrivals.collect(b) succeeds)
+  claim if arrivals.collect(a) fails first {
+    if arrivals.collect(b) fails second { first == second }
+  }
+
+  claim if arrivals.collect(a) returns x {
+    if arrivals.collect(b) returns y { identical(x, y) }
+  }
+
+  prove a.is_empty() or b.has(a[0])
+  prove b.is_empty() or a.has(b[0])
+
+  if arrivals.collect(a) returns x {
+    if arrivals.collect(b) returns y {
+      prove x.header == y.header
+      prove every i in 0..x.bodies.size { x.bodies[i] == y.bodies[i] }
+      prove identical(x, y)
+    }
+  }
+}
