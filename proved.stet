@@ -6,7 +6,7 @@ import system
 import ./arrivals
 import ./equations
 import ./layout { Layout }
-import ./packet
+import ./packet { Header }
 import ./sent
 import ./strays
 import ./summary
@@ -184,4 +184,137 @@ pub proof fn order_and_duplicates_are_ignored(a: [List<u8>], b: [List<u8>], limi
       }
     }
   }
+}
+
+// If one record has more packets in a batch than any other, the batch gets just what that record's
+// packets would get alone, whatever else is in it.
+pub proof fn strays_are_ignored(batch: [List<u8>], own: [List<u8>], header: Header, limit: Size) {
+  require every bytes in own { batch.has(bytes) and is_from(bytes, header) }
+  require every bytes in batch { own.has(bytes) or not is_from(bytes, header) }
+  require outnumbers_the_rest(batch, header)
+
+  claim have_same_answers(batch, own, limit)
+
+  if arrivals.undamaged(batch) returns parsed {
+    if arrivals.undamaged(own) returns parsed_own {
+      counted_as_heard(parsed, batch)
+      prove every each in parsed_own { parsed.has(each) and each.header == header }
+      prove every each in parsed { each.header != header or parsed_own.has(each) }
+      strays.only_one_has_most(parsed, header)
+      if strays.filter_out(parsed) returns kept {
+        if strays.filter_out(parsed_own) returns kept_own { collected_alike(kept, kept_own) }
+      }
+    }
+  }
+}
+
+// A batch is refused as mixed just when two records tie for the most packets.
+pub proof fn only_a_tie_is_mixed(batch: [List<u8>], limit: Size) {
+  claim (swell.decode(batch, limit) fails :mixed_records) == any a: Header {
+    any b: Header {
+      a != b and is_most_heard(batch, a) and is_most_heard(batch, b)
+    }
+  }
+
+  if arrivals.undamaged(batch) returns parsed {
+    counted_as_heard(parsed, batch)
+    prove every header: Header {
+      is_most_heard(batch, header)
+        == (strays.has_most(parsed, header) and any each in parsed { each.header == header })
+    }
+
+    if strays.filter_out(parsed) returns kept {
+      prove every each in kept { is_most_heard(batch, each.header) }
+      prove (swell.decode(batch, limit) fails :mixed_records)
+        == (arrivals.collect(kept) fails :mixed_records)
+    }
+  }
+}
+
+// There's no answer unless one record has more packets than any other. So, by `strays_are_ignored`,
+// no answer ever draws on two records.
+pub proof fn records_are_never_blended(batch: [List<u8>], limit: Size) {
+  claim if swell.decode(batch, limit) succeeds {
+    any header: Header { outnumbers_the_rest(batch, header) }
+  }
+
+  if arrivals.undamaged(batch) returns parsed {
+    counted_as_heard(parsed, batch)
+    if strays.filter_out(parsed) returns kept {
+      if arrivals.collect(kept) returns arrived {
+        prove kept[0].header == arrived.header
+        prove outnumbers_the_rest(batch, arrived.header)
+      }
+    }
+  }
+}
+
+// Strays never harm a real record while there are fewer of them than of its packets that arrived,
+// whatever they hold, and however often each comes.
+pub proof fn fewer_strays_do_no_harm(
+  samples: [i32],
+  options: Options,
+  packets: [List<u8>],
+  received: [List<u8>],
+  others: [List<u8>],
+  batch: [List<u8>],
+  limit: Size,
+) {
+  require swell.encode(samples, options) returns encoded and encoded == packets
+
+  spec header = summary.header_for(samples, layout_of(samples.size, options), options.record_id)
+
+  require every bytes in received { packets.has(bytes) and batch.has(bytes) }
+  require every bytes in batch {
+    received.has(bytes) or others.has(bytes) and not is_from(bytes, header)
+  }
+
+  require others.size < packets.count(bytes => received.has(bytes))
+
+  claim have_same_answers(batch, received, limit)
+
+  heard_as_sent(batch, received, packets, samples, header)
+  prove every other: Header { other == header or heard(batch, other) <= others.size } by {
+    if other != header { heard_among(batch, other, others) }
+  }
+
+  strays_are_ignored(batch, received, header, limit)
+}
+
+spec fn is_from(bytes: [u8], header: Header) -> Bool {
+  bytes.size > 1 and packet.is_packet(bytes, header, bytes[1])
+}
+
+// How many of a record's packet numbers are on an undamaged packet in the batch.
+spec fn heard(batch: [List<u8>], header: Header) -> Int {
+  range_list(0, 256)
+    .count(number => any bytes in batch { is_from(bytes, header) and bytes[1] == number })
+}
+
+spec fn outnumbers_the_rest(batch: [List<u8>], header: Header) -> Bool {
+  every other: Header {
+    other == header or heard(batch, other) < heard(batch, header)
+  }
+}
+
+spec fn is_most_heard(batch: [List<u8>], header: Header) -> Bool {
+  heard(batch, header) > 0 and every other: Header { heard(batch, other) <= heard(batch, header) }
+}
+
+// Whether two batches get the same result or the same failure, from both kinds of decoding.
+spec fn have_same_answers(a: [List<u8>], b: [List<u8>], limit: Size) -> Bool {
+  (swell.decode(a, limit) succeeds) == (swell.decode(b, limit) succeeds)
+    and (swell.decode_smooth(a, limit) succeeds) == (swell.decode_smooth(b, limit) succeeds)
+    and (if swell.decode(a, limit) returns first {
+      if swell.decode(b, limit) returns second { identical(first, second) }
+    })
+    and (if swell.decode(a, limit) fails first {
+      if swell.decode(b, limit) fails second { first == second }
+    })
+    and (if swell.decode_smooth(a, limit) returns first {
+      if swell.decode_smooth(b, limit) returns second { identical(first, second) }
+    })
+    and if swell.decode_smooth(a, limit) fails first {
+      if swell.decode_smooth(b, limit) fails second { first == second }
+    }
 }

@@ -70,7 +70,9 @@ pub spec fn count_of(packets: [Packet], header: Header) -> Int {
   opaque
 
   claim 0 <= result <= max_packets
-  claim if packets.is_empty() { result == 0 }
+  claim (result > 0) == any each in packets { each.header == header }
+
+  prove every each in packets { range_list(0, max_packets)[each.number] == each.number }
 
   range_list(0, max_packets).count(number => has_number(packets, header, number))
 }

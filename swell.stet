@@ -202,6 +202,7 @@ fn rebuild(arrived: arrivals.Arrivals) -> Solved fails DecodeError {
   spec lost = arrived.lost_rows()
   spec is_determined = equations.are_determined(lost, shape)
   claim never panics
+  claim succeeds or fails :inconsistent
   claim if succeeds { (result is :exact(_)) == is_determined }
   claim if lost.size <= shape.guaranteed_losses() { is_determined }
   claim if lost.size > shape.padding_rows().size { not is_determined }

@@ -134,3 +134,58 @@ proof fn collected_alike(a: [packet.Packet], b: [packet.Packet]) {
     }
   }
 }
+
+proof fn counted_as_heard(parsed: [packet.Packet], batch: [List<u8>]) {
+  require arrivals.undamaged(batch) returns _, identical(arrivals.undamaged(batch), parsed)
+
+  claim every header: Header { strays.count_of(parsed, header) == heard(batch, header) }
+
+  prove every header: Header { strays.count_of(parsed, header) == heard(batch, header) } by {
+    unfold strays.count_of(parsed, header)
+    count_same(
+      range_list(0, 256),
+      number => strays.has_number(parsed, header, number),
+      number => any bytes in batch { is_from(bytes, header) and bytes[1] == number },
+    )
+  }
+}
+
+proof fn heard_as_sent(
+  batch: [List<u8>],
+  received: [List<u8>],
+  packets: [List<u8>],
+  samples: [i32],
+  header: Header,
+) {
+  require are_packets(packets, samples, header)
+  require every bytes in received { packets.has(bytes) and batch.has(bytes) }
+
+  claim every bytes in received { is_from(bytes, header) }
+  claim heard(batch, header) >= packets.count(bytes => received.has(bytes))
+
+  prove every number, bytes in packets { is_from(bytes, header) and bytes[1] == number }
+  prove packets.all_distinct(bytes => number_on(bytes))
+
+  pigeonhole(
+    packets.filter(bytes => received.has(bytes)),
+    bytes => number_on(bytes),
+    numbers_heard(batch, header),
+  )
+}
+
+proof fn heard_among(batch: [List<u8>], header: Header, others: [List<u8>]) {
+  require every bytes in batch { others.has(bytes) or not is_from(bytes, header) }
+
+  claim heard(batch, header) <= others.size
+
+  pigeonhole(numbers_heard(batch, header), number => number, others.map(bytes => number_on(bytes)))
+}
+
+spec fn number_on(bytes: [u8]) -> Int { bytes.get(1) else 0 }
+
+spec fn numbers_heard(batch: [List<u8>], header: Header) -> [Int] {
+  claim result.size == heard(batch, header) and result.all_distinct(number => number)
+
+  range_list(0, 256)
+    .filter(number => any bytes in batch { is_from(bytes, header) and bytes[1] == number })
+}

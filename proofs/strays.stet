@@ -42,3 +42,11 @@ pub proof fn order_is_ignored(a: [Packet], b: [Packet]) {
     counts_match(a, b, header)
   }
 }
+
+pub proof fn only_one_has_most(packets: [Packet], header: Header) {
+  require every other: Header {
+    other == header or count_of(packets, other) < count_of(packets, header)
+  }
+
+  claim every each in packets { has_most(packets, each.header) == (each.header == header) }
+}
