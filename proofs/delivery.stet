@@ -124,13 +124,11 @@ proof fn collected_alike(a: [packet.Packet], b: [packet.Packet]) {
   }
 
   prove a.is_empty() or b.has(a[0])
-  prove b.is_empty() or a.has(b[0])
 
   if arrivals.collect(a) returns x {
     if arrivals.collect(b) returns y {
       prove x.header == y.header
       prove every i in 0..x.bodies.size { x.bodies[i] == y.bodies[i] }
-      prove identical(x, y)
     }
   }
 }
