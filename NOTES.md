@@ -7,7 +7,7 @@
   can't outvote a record, even if they differ. They only matter if their record is chosen.
 
 ## Rules that must always hold
-The first five are about the record that's chosen from a batch, except that 2 covers the choice too.
+Where a batch has several records, these are about the chosen one, and rule 2 covers the choice too.
 1. When every packet arrives, I get my samples back exactly.
 2. The order in which packets arrive, and how often each does, never changes any part of what I get.
 3. A record is never called exact unless the packets that arrived determine it, and then it's the
@@ -24,7 +24,7 @@ The first five are about the record that's chosen from a batch, except that 2 co
    refused.
 10. Nothing from another record ever gets into my samples, or into what I'm told about them. I get
     what the chosen record's packets would give alone, even if that's a failure.
-11. A batch from a single record gets the same answer as before strays were ignored, as fast.
+11. Looking for strays never changes or slows the answer for a batch from a single record.
 
 ## Other rules
 - The sender chooses how many packets there are, and the least number of them that are spare. All
