@@ -66,3 +66,43 @@ README.md or NOTES.md names each of these, and I saw each happen.
   whole record shuffled among 63 packets each of 5,000 others (0.2 s).
 - Every flipped bit of a packet, every cut, and zeros added to its end. All count as damage.
 - README.md's table of how many random losses are solved.
+
+## 2027-01-09, of 4c019aa
+No new bug. The code is the same as in the review above, so its bug and its gaps are still open. I
+looked where it didn't, with the same sea and the same defaults.
+
+### Known gaps, for the owner to decide
+README.md calls `likely_error` a guess, and says to stay with plain when only a few packets arrived.
+But it also says, "If you can't tell, ask for smooth, and fall back on `decode` when `likely_error`
+is over `plain_error`." In both cases below, that keeps the worse estimate. The ceiling held in both.
+1. **A settled smooth estimate can be 32 times further off than its likely error.** Encode 600
+   samples of the sea with id 82, and give `decode_smooth` packet 0. It's settled, and its likely
+   error is 19.8. It's really off by 637.5, where the plain estimate is off by 455.8. The worst that
+   README.md mentions is 14 times too low. From 4 random packets of those samples, the advice kept
+   the worse estimate 43 times in 300. It did so once in 300 with 3,000 samples, and never from 8
+   packets.
+2. **With four equations or fewer, the advice never falls back,** since the likely error then equals
+   the plain error. Encode 96 samples of the sea, and pass packet 16. Both errors are given as 455.0,
+   and the smooth estimate is off by 700.7. From 2 random packets, it was the worse one 300 times in
+   300.
+
+### What I tried, and found right
+- 754 deliveries of 300 to 3,000 samples, which is past where the model stops, against a direct
+  solver of my own. They had 2 to 256 packets, any padding and seven kinds of record. Every label,
+  plain estimate, reported error and ceiling was right, and so were all 466 settled smooth estimates.
+- README.md's warning about nearly dependent equations, by two searches for such losses among 256
+  packets. No real packets were refused. At worst the reported error was off by 0.000016 of the
+  signal, where a ten-thousandth is allowed.
+- Smoothing 31 kinds of record of 3,000 samples, with 8 to 56 packets lost. Some had a -9999 for a
+  missing reading, a step, clipping or held values. Every ceiling held. With up to 48 lost, the
+  likely error was from 5 times too low to 8 times too high, so README.md's factor of 1.4 is only
+  for its nine kinds.
+- Smoothing 12.6 million samples from one packet. It took 11 minutes and 1 GB on an EPYC, which is
+  within what README.md says.
+- The spread of the plain error in 19,000 estimates of 240 to 1,000 samples, after bursts of losses.
+  No stretch of 120 samples that I measured was off by more than 1.52 times the reported error.
+- 200,000 forged strays that differ in just their length, or in two fields that move together, or in
+  high bits, and 200,000 duplicates. Each batch took at most 0.11 s. I didn't craft collisions for
+  std's Map, whose hashes Stet's spec says use random bytes.
+- The benchmark before and after the ticket on strays. A single record is decoded at the same speed.
+- README.md's example in a new project, from `stet add` to `stet release`.
