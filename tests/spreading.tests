@@ -1,8 +1,9 @@
 // Where in a record the plain error lands, as a user of the package sees it.
 
 import math
+import random
 import swell { Options }
-import ../model { sea_from }
+import ../model { Shape, sea_from }
 
 // Sends the samples under each of the ids 0 to 99, and returns each estimate's squared errors.
 fn squared_errors(samples: [i32], options: Options, lost: [Int]) -> List<List<F64>> {
@@ -36,4 +37,50 @@ test "the error doesn't gather at the start of a record that only just needs its
     each((3100, 8, 0, 3), (1060, 2, 0, 0), (3600, 16, 6, 13), (3600, 32, 13, 30))
   lost = List.filled_by(last_lost + 1 - first_lost, i => first_lost + i)
   expect worst_tenth(added_up(squared_errors(sea_from(0, size), Options { packets }, lost))) <= 0.25
+}
+
+// Half of the lengths only just need their last row.
+fn any_length(options: Options, edit rng: random.Rng) -> Size {
+  size = 1000 + rng.below(1500)
+  row_size = swell.plan(size, options).padded_size / options.packets
+  if rng.chance(0.5) { size } else { size.round_up(row_size) + 10 + rng.below(30) }
+}
+
+// An order to lose the packets in: at random, as a burst, or with closely related rows first.
+fn any_order(shape: Shape, edit rng: random.Rng) -> List<Int> {
+  var numbers = List.filled_by(shape.packet_count, number => number)
+  rng.shuffle(edit numbers)
+  rows = shape.sending_order()
+  first = numbers[0]
+  match rng.below(4) {
+    0 => numbers
+    1 => numbers.sorted_by(number => (number - first).floor_mod(shape.packet_count))
+    2 => numbers.sorted_by(number => rows[number] ^ first)
+    else => numbers.sorted_by(number => (rows[number] ^ first).count_ones())
+  }
+}
+
+test "no tenth of a sea has over a quarter of the error, whatever the options and losses" (
+  seed: u32,
+) {
+  set_time_limit(120s)
+  var rng = random.new(seed)
+  packets = 2 << rng.below(8)
+  spare = rng.below(packets - 1)
+  options = Options { packets, spare }
+  samples = sea_from(rng.below(10_000), any_length(options, edit rng))
+  shape = Shape.shortest(samples.size, packets, spare)
+  order = any_order(shape, edit rng)
+
+  // The error is least even when a loss is only just too large, so most of them are.
+  sent = swell.encode(samples, options)
+  var count = 1
+  while swell.decode(order[count..].map(number => sent[number])) is :exact(_) { count += 1 }
+  if rng.chance(0.3) { count += rng.below(packets - count) }
+
+  // An estimate lacks an equation for each sample of some row, and the last row has the fewest.
+  last_row_size = (samples.size - 1) % shape.row_size + 1
+  if max(last_row_size, samples.size - (packets - count) * shape.row_size) < 10 { return }
+
+  expect worst_tenth(added_up(squared_errors(samples, options, order[..count]))) <= 0.25
 }
