@@ -9,10 +9,9 @@ part proofs/encoder
 import crc
 import ./blocks
 import ./hadamard
-import ./layout {
-  Layout, max_block_size, other_runs_are_kept, place_has_a_sample, run_is_slice, tile_is_table,
-}
+import ./layout { Layout, other_runs_are_kept, run_is_slice, tile_is_table }
 import ./packet { Header }
+import ./places { Columns }
 import ./sent
 import ./signs { Signs }
 import ./summary
@@ -66,7 +65,7 @@ fn transformed_rows(samples: [i32], header: Header) -> List<Int> {
   for block in 0..layout.block_count() {
     invariant is_scrambled_to(rows, samples, header, block, 0)
 
-    starts = layout.column_starts(block)
+    columns = Columns(header, block)
     for data_row in 0..layout.data_row_count() {
       invariant is_scrambled_to(rows, samples, header, block, data_row)
 
@@ -77,7 +76,7 @@ fn transformed_rows(samples: [i32], header: Header) -> List<Int> {
         edit rows[start..start + layout.block_size()],
         samples,
         header,
-        starts,
+        columns,
         data_row,
         block,
       )
@@ -100,28 +99,26 @@ inline fn scramble(
   edit run: [Int],
   samples: [i32],
   header: Header,
-  starts: [u32; max_block_size],
+  columns: Columns,
   data_row: Size,
   block: Size,
 ) {
   proved require samples.size == header.layout.sample_count,
     run == zeros(header.layout.block_size())
   proved require data_row < header.layout.data_row_count(), block < header.layout.block_count()
-  proved require header.layout.are_column_starts(starts, block)
+  proved require columns.header == header, columns.block == block
 
   claim never panics
   claim run == sent.scrambled_run(samples, header, data_row, block)
 
   layout = header.layout
   spec centered = sent.centered_run(samples, header, data_row, block)
-  size = layout.run_size(data_row, block)
-  for i in 0..size {
+  for i in 0..run.size {
     invariant every k in 0..run.size {
       run[k] == if k < i { centered[k] } else { 0 }
     }
 
-    proof place_has_a_sample(layout, data_row, block * layout.block_size() + i)
-    run[i] = Int(samples[Int(starts[i]) + data_row]) - header.mean
+    if columns.position(data_row, i) is some(at) { run[i] = Int(samples[at]) - header.mean }
   }
 
   prove run == centered

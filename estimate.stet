@@ -4,9 +4,10 @@ import math
 import ./arrivals { Arrivals, DecodeError }
 import ./equations { Equations }
 import ./hadamard
-import ./layout { Layout, block_is_inside, place_has_a_sample, tile_is_table }
+import ./layout { Layout, block_is_inside, tile_is_table }
 import ./least_squares { Projection }
 import ./packet { Header }
+import ./places { Columns }
 import ./signs { Signs }
 import ./tables
 
@@ -34,8 +35,8 @@ pub type Fit {
   pub readonly packets_lost: Int,
   pub readonly projection: Projection,
 
-  // Whether the last row ends in padding that says more than the rows of padding do.
-  pub readonly uses_last_row_end: Bool,
+  // Whether the last row has padding that says more than the rows of padding do.
+  pub readonly uses_last_row_padding: Bool,
 
   // How many more independent equations it would take to determine the record.
   pub readonly missing_equations: Int,
@@ -61,12 +62,13 @@ pub fn fit(arrived: Arrivals, known: Equations) -> Fit fails DecodeError {
   projection = Projection(known.lost_rows, layout, known.rank())
   var rows = transformed_rows(arrived, projection, signs)
 
-  // The end of the last row is padding too. It never determines a record, but it does improve one.
+  // The last row may have padding too. It never determines a record, but it does improve one.
   proof equations.guarantee_holds(known)
   last_row = layout.data_rows().last() else panic("an empty record is always determined")
-  uses_last_row_end = layout.last_row_size() < layout.row_size and not known.determines(last_row)
-  if uses_last_row_end {
-    clear_last_row_end(edit rows, projection.influence_of(last_row), layout, signs)
+  uses_last_row_padding =
+    layout.last_row_size() < layout.row_size and not known.determines(last_row)
+  if uses_last_row_padding {
+    clear_last_row_padding(edit rows, projection.influence_of(last_row), header)
   }
 
   hadamard.transform_float_rows(edit rows, layout.data_row_count(), layout.row_size)
@@ -76,7 +78,7 @@ pub fn fit(arrived: Arrivals, known: Equations) -> Fit fails DecodeError {
   estimate_energy = math.dot(rows, rows)
   if estimate_energy > 1.001 * header.energy() { fail :inconsistent }
   count = F64(layout.sample_count)
-  used_end = if uses_last_row_end { layout.row_size - layout.last_row_size() } else { 0 }
+  used_padding = if uses_last_row_padding { layout.row_size - layout.last_row_size() } else { 0 }
   Fit {
     header,
     scrambled_rows: rows,
@@ -84,8 +86,8 @@ pub fn fit(arrived: Arrivals, known: Equations) -> Fit fails DecodeError {
     rms_signal: (header.energy() / count).sqrt(),
     packets_lost: known.lost_rows.size,
     projection,
-    uses_last_row_end,
-    missing_equations: (known.lost_rows.size - known.rank()) * layout.row_size - used_end,
+    uses_last_row_padding,
+    missing_equations: (known.lost_rows.size - known.rank()) * layout.row_size - used_padding,
   }
 }
 
@@ -137,17 +139,20 @@ fn transformed_rows(arrived: Arrivals, projection: Projection, signs: Signs) -> 
   rows
 }
 
-// Makes the smallest change that turns the end of the last row into zeros, and still agrees with
+// Makes the smallest change that turns the last row's padding into zeros, and still agrees with
 // the packets.
-fn clear_last_row_end(edit rows: [F64], influence: [F64], layout: Layout, signs: Signs) {
-  proved require layout.data_row_count() > 0, rows.size == layout.data_row_count() * layout.row_size
-  proved require influence.size == layout.packet_count
+fn clear_last_row_padding(edit rows: [F64], influence: [F64], header: Header) {
+  spec shape = header.layout
+  proved require shape.data_row_count() > 0, rows.size == shape.data_row_count() * shape.row_size
+  proved require influence.size == shape.packet_count
 
   claim never panics
 
+  layout = header.layout
+  signs = Signs(header)
   var excess = copy rows[rows.size - layout.row_size..]
   hadamard.transform_floats(edit excess)
-  excess[..layout.last_row_size()].fill(0.0)
+  places.keep_padding(edit excess, header)
   hadamard.transform_floats(edit excess)
 
   data_rows = layout.data_rows()
@@ -193,13 +198,12 @@ inline fn unscrambled<T: Plain>(
   data_rows = layout.data_rows()
   var rows = scrambled_rows, samples = List.filled(layout.sample_count, convert(0.0))
   for block in 0..layout.block_count() {
-    starts = layout.column_starts(block)
+    columns = Columns(header, block)
     for data_row, row in data_rows {
-      edit run = rows[layout.block_start(data_row, block)..][..layout.run_size(data_row, block)]
+      edit run = rows[layout.block_start(data_row, block)..][..layout.block_size()]
       hadamard.flip_float_signs(edit run, signs.for_samples(row, block))
       for i, value in run {
-        proof place_has_a_sample(layout, data_row, block * layout.block_size() + i)
-        samples[Int(starts[i]) + data_row] = convert(value)
+        if columns.position(data_row, i) is some(at) { samples[at] = convert(value) }
       }
     }
   }

@@ -5,11 +5,9 @@ part proofs/exact
 import ./arrivals { Arrivals, DecodeError }
 import ./equations { Solver }
 import ./hadamard { flipped, plain, scaled, wrapped }
-import ./layout {
-  other_runs_are_kept, place_has_a_sample, places_differ, product_is_power_of_two, run_is_slice,
-  sample_has_a_place, tile_is_table,
-}
+import ./layout { other_runs_are_kept, product_is_power_of_two, run_is_slice, tile_is_table }
 import ./packet { Header }
+import ./places { Columns, has_sample, position_of }
 import ./sent
 import ./signs { Signs }
 import ./summary
@@ -129,21 +127,18 @@ fn samples_of(rows: [Int], header: Header) -> List<i32> {
     // The earlier blocks' samples are all in their places.
     invariant are_placed(samples, rows, header, block * layout.block_size(), 0, 0)
 
-    starts = layout.column_starts(block)
+    columns = Columns(header, block)
     for data_row, row in layout.data_rows() {
       invariant are_placed(samples, rows, header, block * layout.block_size(), data_row, 0)
 
       run_signs = signs.for_samples(row, block)
       proof run_is_slice(layout, rows, data_row, block)
-      for i, value in rows[layout.block_start(data_row, block)..][..layout.run_size(
-        data_row, block,
-      )] {
+      for i, value in rows[layout.block_start(data_row, block)..][..layout.block_size()] {
         invariant are_placed(samples, rows, header, block * layout.block_size(), data_row, i)
 
         spec before = samples
-        proof place_has_a_sample(layout, data_row, block * layout.block_size() + i)
-        samples[Int(starts[i]) + data_row] =
-          sample_of(hadamard.flip_sign(value, run_signs, i), bits, header.mean)
+        at = columns.position(data_row, i) else continue
+        samples[at] = sample_of(hadamard.flip_sign(value, run_signs, i), bits, header.mean)
         proof one_more_placed(before, samples, rows, header, block, data_row, i)
       }
     }

@@ -6,7 +6,9 @@
 import math
 import ./estimate { Fit }
 import ./hadamard
-import ./layout { Layout, max_packets, place_has_a_sample, product_is_power_of_two }
+import ./layout { max_packets, product_is_power_of_two }
+import ./packet { Header }
+import ./places { Columns, keep_padding }
 import ./signs { Signs }
 
 // The matrix is cut into bands of this many rows, whose sums fit in registers.
@@ -15,7 +17,7 @@ const band_size = 16
 type Band = List<[F64; band_size]>
 
 pub type Freedom {
-  pub readonly layout: Layout,
+  pub readonly header: Header,
 
   // Room to work in. It goes a column at a time, so that even short rows make long loops. Each
   // column has `packet_count` places, and starts with its data rows.
@@ -25,15 +27,17 @@ pub type Freedom {
   sample_signs: List<i8>,
   bands: List<Band>,
 
-  // How far each data row moves when the last one moves by one, if the end of that is any use.
+  // How far each data row moves when the last one moves by one, if its padding is any use.
   last_row_influence: List<F64>?,
 }
-  claim @layout.sample_count > 0
-  claim @table.size == @layout.padded_size() and @dealing_signs.size == @table.size
-  claim @places.size == @layout.sample_count and @sample_signs.size == @places.size
+  claim @header.layout.sample_count > 0
+  claim @table.size == @header.layout.padded_size() and @dealing_signs.size == @table.size
+  claim @places.size == @header.layout.sample_count and @sample_signs.size == @places.size
   claim every place in @places { place < @table.size }
-  claim are_bands(@bands, @layout.data_row_count())
-  claim if @last_row_influence is some(influence) { influence.size == @layout.data_row_count() }
+  claim are_bands(@bands, @header.layout.data_row_count())
+  claim if @last_row_influence is some(influence) {
+    influence.size == @header.layout.data_row_count()
+  }
 
 spec fn are_bands(bands: [Band], row_count: Int) -> Bool {
   bands.size == row_count.ceil_div(band_size) and every band in bands { band.size == row_count }
@@ -41,7 +45,7 @@ spec fn are_bands(bands: [Band], row_count: Int) -> Bool {
 
 pub fn Freedom.new(fit: Fit) -> Freedom {
   claim never panics
-  claim result.layout == fit.header.layout
+  claim result.header == fit.header
 
   layout = fit.header.layout
   signs = Signs(fit.header)
@@ -49,19 +53,17 @@ pub fn Freedom.new(fit: Fit) -> Freedom {
   var places = List.filled(layout.sample_count, u32(0))
   var sample_signs = List.filled(layout.sample_count, i8(0))
   for block in 0..layout.block_count() {
-    starts = layout.column_starts(block)
+    columns = Columns(fit.header, block)
     for data_row, row in layout.data_rows() {
       for_dealing = signs.for_dealing(row, block)
       for_samples = signs.for_samples(row, block)
-      run_size = layout.run_size(data_row, block)
       for i in 0..layout.block_size() {
         column = block * layout.block_size() + i
         place = column * layout.packet_count + data_row
         dealing_signs[place] = sign_at(for_dealing, i)
-        if i >= run_size { continue }
-        proof place_has_a_sample(layout, data_row, column)
-        places[Int(starts[i]) + data_row] = u32(place)
-        sample_signs[Int(starts[i]) + data_row] = sign_at(for_samples, i)
+        at = columns.position(data_row, i) else continue
+        places[at] = u32(place)
+        sample_signs[at] = sign_at(for_samples, i)
       }
     }
   }
@@ -73,13 +75,13 @@ pub fn Freedom.new(fit: Fit) -> Freedom {
   last = matrix.size - 1
   influence = matrix[last].map(entry => entry / matrix[last][last])
   Freedom {
-    layout,
+    header: fit.header,
     table: List.filled(layout.padded_size(), 0.0),
     dealing_signs,
     places,
     sample_signs,
     bands: bands_of(matrix),
-    last_row_influence: if fit.uses_last_row_end { influence } else { none },
+    last_row_influence: if fit.uses_last_row_padding { influence } else { none },
   }
 }
 
@@ -102,20 +104,20 @@ fn bands_of(matrix: [List<F64>]) -> List<Band> {
 
 // Replaces a change to the samples with the nearest one that the packets allow.
 pub simd fn Freedom.restrict(edit self, edit change: [F64]) {
-  proved require change.size == @layout.sample_count
+  proved require change.size == @header.layout.sample_count
 
   claim never panics
-  claim @layout == old @layout
+  claim @header == old @header
 
-  height = @layout.packet_count
-  count = @layout.data_row_count()
+  height = @header.layout.packet_count
+  count = @header.layout.data_row_count()
   @table.fill(0.0)
   for i, place in @places { @table[place] = change[i] * F64(@sample_signs[i]) }
-  proof product_is_power_of_two(height, @layout.row_size)
+  proof product_is_power_of_two(height, @header.layout.row_size)
   hadamard.transform_floats(edit @table, height)
 
   var product = [0.0; max_packets]
-  for column in 0..@layout.row_size {
+  for column in 0..@header.layout.row_size {
     edit run = @table[column * height..][..count]
     signs = @dealing_signs[column * height..][..count]
     for i in 0..count { run[i] *= F64(signs[i]) }
@@ -124,11 +126,11 @@ pub simd fn Freedom.restrict(edit self, edit change: [F64]) {
   }
 
   if @last_row_influence is some(influence) {
-    clear_last_row_end(edit @table, @dealing_signs, influence, @layout)
+    clear_last_row_padding(edit @table, @dealing_signs, influence, @header)
   }
 
   hadamard.transform_floats(edit @table, height)
-  scale = 1.0 / F64(@layout.row_size)
+  scale = 1.0 / F64(@header.layout.row_size)
   for i, place in @places { change[i] = @table[place] * F64(@sample_signs[i]) * scale }
 }
 
@@ -145,24 +147,25 @@ inline fn multiply(bands: [Band], column: [F64], edit product: [F64; max_packets
   }
 }
 
-// Makes the smallest change that turns the end of the last row into zeros, as the plain estimate
+// Makes the smallest change that turns the last row's padding into zeros, as the plain estimate
 // does to its own table.
-inline fn clear_last_row_end(
+inline fn clear_last_row_padding(
   edit table: [F64],
   dealing_signs: [i8],
   influence: [F64],
-  layout: Layout,
+  header: Header,
 ) {
-  proved require table.size == layout.padded_size(), dealing_signs.size == table.size
-  proved require influence.size == layout.data_row_count() > 0
+  proved require table.size == header.layout.padded_size(), dealing_signs.size == table.size
+  proved require influence.size == header.layout.data_row_count() > 0
 
   claim never panics
 
+  layout = header.layout
   height = layout.packet_count
   last = influence.size - 1
   var excess = List.filled_by(layout.row_size, column => table[column * height + last])
   hadamard.transform_floats(edit excess)
-  excess[..layout.last_row_size()].fill(0.0)
+  keep_padding(edit excess, header)
   hadamard.transform_floats(edit excess)
 
   for column, amount in excess {

@@ -2,6 +2,7 @@ import random
 import ./arrivals
 import ./encoder
 import ./equations { Equations }
+import ./layout { Layout }
 import ./model { Model, Shape, noise }
 
 // The layouts include rows of several blocks, columns of several bands, and rows that are longer

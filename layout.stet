@@ -74,66 +74,11 @@ pub fn Layout.block_count(self) -> Size {
   @row_size / @block_size()
 }
 
-// How many samples the last data row has. The rest of it is zeros, and the other rows are full.
+// How many samples the last data row has. The rest of it is padding, and the other rows are full.
 pub fn Layout.last_row_size(self) -> Size {
   claim 1 <= result <= @row_size
 
   @sample_count - (@data_row_count() - 1) * @row_size
-}
-
-// Whether a sample goes at this place in the data rows, which are full apart from the last one's
-// end.
-pub spec fn Layout.has_sample(self, data_row: Int, column: Int) -> Bool {
-  0 <= data_row and 0 <= column < @row_size and data_row * @row_size + column < @sample_count
-}
-
-// The position in the record of a column's first sample. Samples run down the columns, so that if
-// one row is estimated worse than the others, it isn't a stretch of time that suffers.
-pub spec fn Layout.column_start(self, column: Int) -> Int {
-  opaque
-
-  column * (@data_row_count() - 1) + min(column, @last_row_size())
-}
-
-// The column starts of one block. Going a block at a time only touches a short stretch of the
-// record.
-pub inline fn Layout.column_starts(self, block: Size) -> [u32; max_block_size] {
-  require block < @block_count()
-
-  claim never panics
-  claim @are_column_starts(result, block)
-
-  var starts = [u32(0); max_block_size]
-  if @sample_count == 0 { return starts }
-  first_column = block * @block_size()
-  full_rows = @data_row_count() - 1
-  last_row_size = @last_row_size()
-  proof block_is_inside(self, 0, block)
-  for i in 0..@block_size() {
-    column = first_column + i
-    prove 0 <= column * full_rows <= @row_size * full_rows
-    starts[i] = u32(column * full_rows + min(column, last_row_size))
-  }
-
-  starts
-}
-
-pub spec fn Layout.are_column_starts(self, starts: [u32; max_block_size], block: Size) -> Bool {
-  @sample_count == 0
-    or every i in 0..@block_size() { starts[i] == @column_start(block * @block_size() + i) }
-}
-
-// How many samples a block of a data row has.
-pub fn Layout.run_size(self, data_row: Size, block: Size) -> Size {
-  require data_row < @data_row_count(), block < @block_count()
-
-  claim never panics
-  claim result <= @block_size()
-  claim every i in 0..@block_size() {
-    (i < result) == @has_sample(data_row, block * @block_size() + i)
-  }
-
-  (@sample_count - @block_start(data_row, block)).clamp(0, @block_size())
 }
 
 // Where a block of a data row starts, in a list of just the data rows.

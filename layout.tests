@@ -17,19 +17,9 @@ test "only a record that pads to more than the limit is too long" {
   }
 }
 
-test "each sample has one place, and each row has one use" (sample_count: u8, packet_bits: u8) {
+test "each row has one use" (sample_count: u8, packet_bits: u8) {
   packet_count = 1 << (packet_bits % 9)
   layout = plan(sample_count, packet_count, packet_count / 4) else panic("it's short")
-  var positions = List<Int>()
-  for row in 0..layout.data_row_count() {
-    size = if row + 1 == layout.data_row_count() { layout.last_row_size() } else { layout.row_size }
-    for column in 0..size {
-      positions.push(Int(layout.column_starts(column / 64)[column % 64]) + row)
-    }
-  }
-
-  expect positions.sorted() == List.filled_by(sample_count, i => i)
-
   all_rows = List.filled_by(packet_count, row => u8(row))
   expect (layout.padding_rows() + layout.data_rows()).sorted() == all_rows
   expect layout.sending_order().sorted() == all_rows

@@ -18,7 +18,7 @@ pub data Search { change: List<F64>, is_settled: Bool }
 // Returns what to add to `start`. Each step makes the sum less rough, and keeps it in agreement
 // with the packets, so a search that runs out of steps still has its best so far.
 pub fn search(start: [F64], take freedom: Freedom, max_steps: Size) -> Search {
-  proved require start.size == freedom.layout.sample_count
+  proved require start.size == freedom.header.layout.sample_count
 
   claim never panics
   claim result.change.size == start.size

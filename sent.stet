@@ -6,10 +6,11 @@ part proofs/sent
 import ./hadamard { are_within, flipped, plain }
 import ./layout { tile_is_table }
 import ./packet { Header }
+import ./places
 import ./signs { Signs }
 import ./tables { row_of, stacked, zeros }
 
-// One block of a data row: its samples less the mean, and then zeros.
+// One block of a data row: its samples less the mean, and zeros for its padding.
 pub spec fn centered_run(samples: [i32], header: Header, data_row: Int, block: Int) -> [Int] {
   opaque
 
@@ -23,8 +24,8 @@ pub spec fn centered_run(samples: [i32], header: Header, data_row: Int, block: I
 }
 
 pub spec fn centered(samples: [i32], header: Header, data_row: Int, column: Int) -> Int {
-  if not header.layout.has_sample(data_row, column) { return 0 }
-  (samples.get(header.layout.column_start(column) + data_row) else 0) - header.mean
+  if not places.has_sample(header, data_row, column) { return 0 }
+  (samples.get(places.position_of(header, data_row, column)) else 0) - header.mean
 }
 
 pub spec fn scrambled_run(samples: [i32], header: Header, data_row: Int, block: Size) -> [Int] {

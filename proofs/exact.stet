@@ -179,9 +179,9 @@ spec fn are_placed(
   layout = header.layout
   samples.size == layout.sample_count and every data_row in 0..layout.data_row_count() {
     every column in 0..layout.row_size {
-      if layout.has_sample(data_row, column)
+      if has_sample(header, data_row, column)
           and column < first_column + done_in(header, data_row, last_row, count) {
-        samples.get(layout.column_start(column) + data_row)
+        samples.get(position_of(header, data_row, column))
           == sample_at(rows, header, data_row, column)
       }
     }
@@ -205,11 +205,11 @@ proof fn one_more_placed(
 ) {
   spec layout = header.layout
   spec first_column = block * layout.block_size()
-  spec at = layout.column_start(first_column + i) + data_row
+  spec at = position_of(header, data_row, first_column + i)
   spec run = layout.run_of(rows, data_row, block)
 
   require data_row < layout.data_row_count(), i < layout.block_size() == run.size
-  require layout.has_sample(data_row, first_column + i),
+  require has_sample(header, data_row, first_column + i),
     are_placed(before, rows, header, first_column, data_row, i)
 
   spec value = flipped(run, Signs(header).for_samples(layout.data_rows()[data_row], block))[i]
@@ -223,12 +223,12 @@ proof fn one_more_placed(
   column_in_block(block, layout.block_size(), i)
   prove every other_row in 0..layout.data_row_count() {
     every column in 0..layout.row_size {
-      if layout.has_sample(other_row, column) and layout.column_start(column) + other_row == at {
+      if has_sample(header, other_row, column) and position_of(header, other_row, column) == at {
         other_row == data_row and column == first_column + i
       }
     }
   } by {
-    places_differ(layout, other_row, column, data_row, first_column + i)
+    places.places_differ(header, other_row, column, data_row, first_column + i)
   }
 }
 
@@ -281,14 +281,14 @@ proof fn sample_is_restored(
 ) {
   spec layout = header.layout
 
-  require record.size == layout.sample_count, layout.has_sample(data_row, column)
+  require record.size == layout.sample_count, has_sample(header, data_row, column)
   require data_row < layout.data_row_count()
 
   spec scrambled = sent.scrambled_row(record, header, data_row)
 
   require row_of(rows, layout.row_size, data_row) == scaled(scrambled, layout.padded_size())
 
-  claim record.get(layout.column_start(column) + data_row)
+  claim record.get(position_of(header, data_row, column))
     == sample_at(rows, header, data_row, column)
 
   width = layout.block_size()
@@ -302,8 +302,8 @@ proof fn sample_is_restored(
   flipping_undoes_itself(centered, signs, layout.padded_size())
   prove flipped(layout.run_of(rows, data_row, block), signs)
     == scaled(centered, layout.padded_size())
-  place_has_a_sample(layout, data_row, column)
-  sample = record[layout.column_start(column) + data_row]
+  places.place_has_a_sample(header, data_row, column)
+  sample = record[position_of(header, data_row, column)]
   prove centered[column % width] == sample - header.mean
   scale_divides_exactly(sample, header.mean, scale_bits(header))
 }
@@ -330,9 +330,9 @@ proof fn samples_are_restored(
   claim samples == record
 
   prove every position in 0..record.size { samples[position] == record[position] } by {
-    sample_has_a_place(layout, position)
-    column = layout.column_of(position, layout.row_size)
-    data_row = position - layout.column_start(column)
+    places.sample_has_a_place(header, position)
+    (data_row, column) = places.place_of(header, position)
+    places.place_has_a_sample(header, data_row, column)
     row_is_restored(before, record, header, data_row)
     sample_is_restored(rows, record, header, data_row, column)
   }

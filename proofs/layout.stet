@@ -1,4 +1,4 @@
-// Where blocks and samples are in the table.
+// Where blocks are in the table.
 
 part of layout
 
@@ -82,56 +82,4 @@ pub proof fn block_is_inside(layout: Layout, data_row: Int, block: Int) {
   claim 0 <= block * width and block * width + width <= layout.row_size
   claim 0 <= data_row * layout.row_size
   claim data_row * layout.row_size + layout.row_size <= layout.data_row_count() * layout.row_size
-}
-
-// A column's samples come just before the next column's.
-proof fn column_is_filled(layout: Layout, data_row: Int, column: Int) {
-  require 0 <= data_row, 0 <= column < layout.row_size
-
-  claim layout.has_sample(data_row, column)
-    == (layout.column_start(column) + data_row < layout.column_start(column + 1))
-}
-
-proof fn columns_are_in_order(layout: Layout, column: Int, later: Int) {
-  require layout.sample_count > 0, column <= later
-
-  claim layout.column_start(column) <= layout.column_start(later)
-  claim layout.column_start(0) == 0 and layout.column_start(layout.row_size) == layout.sample_count
-}
-
-// Each place that has a sample has one of the record's.
-pub proof fn place_has_a_sample(layout: Layout, data_row: Int, column: Int) {
-  require layout.has_sample(data_row, column)
-
-  claim 0 <= layout.column_start(column) + data_row < layout.sample_count
-}
-
-// No two places have the same sample.
-pub proof fn places_differ(layout: Layout, row_a: Int, column_a: Int, row_b: Int, column_b: Int) {
-  require layout.has_sample(row_a, column_a), layout.has_sample(row_b, column_b)
-  require layout.column_start(column_a) + row_a == layout.column_start(column_b) + row_b
-
-  claim row_a == row_b and column_a == column_b
-
-  column_is_filled(layout, row_b, column_b)
-}
-
-// The last column before `end` that starts at or before this position.
-pub spec fn Layout.column_of(self, position: Int, end: Int) -> Int {
-  claim 0 <= result < max(end, 1)
-  claim result == 0 or @column_start(result) <= position
-  claim result + 1 >= end or position < @column_start(result + 1)
-
-  if end <= 1 { return 0 }
-  if @column_start(end - 1) <= position { end - 1 } else { @column_of(position, end - 1) }
-}
-
-// Every sample has a place.
-pub proof fn sample_has_a_place(layout: Layout, position: Int) {
-  require 0 <= position < layout.sample_count
-
-  spec column = layout.column_of(position, layout.row_size)
-  claim layout.has_sample(position - layout.column_start(column), column)
-
-  columns_are_in_order(layout, 0, 0)
 }

@@ -1,0 +1,93 @@
+// Where each sample goes in the data rows.
+//
+// Samples run down the columns, so that if one row is estimated worse than the others, it isn't a
+// stretch of time that suffers. The last row may have too few to go round, so a column is either
+// full or one short.
+
+part proofs/places
+
+import ./layout { max_block_size }
+import ./packet { Header }
+
+// Whether a sample goes at this place in the data rows. The other places are padding.
+pub spec fn has_sample(header: Header, data_row: Int, column: Int) -> Bool {
+  opaque
+
+  0 <= data_row
+    and 0 <= column < header.layout.row_size
+    and column_start(header, column) + data_row < column_start(header, column + 1)
+}
+
+// The position in the record of the sample at this place.
+pub spec fn position_of(header: Header, data_row: Int, column: Int) -> Int {
+  opaque
+
+  column_start(header, column) + data_row
+}
+
+// How many samples the earlier columns have.
+spec fn column_start(header: Header, column: Int) -> Int {
+  opaque
+
+  column * (header.layout.data_row_count() - 1) + min(column, header.layout.last_row_size())
+}
+
+// One block of columns. Going a block at a time only touches a short stretch of the record.
+pub type Columns {
+  pub readonly header: ProofOnly<Header>,
+  pub readonly block: ProofOnly<Size>,
+  starts: [u32; max_block_size + 1],  // With one more, for where the last column ends.
+}
+  claim every i in 0..=@header.layout.block_size() {
+    @starts[i] == column_start(@header, @block * @header.layout.block_size() + i)
+  }
+
+pub inline fn Columns.new(header: Header, block: Size) -> Columns {
+  proved require block < header.layout.block_count()
+
+  claim never panics
+  claim result.header == header and result.block == block
+
+  layout = header.layout
+  full_rows = layout.data_row_count() - 1
+  last_row_size = layout.last_row_size()
+  var starts = [u32(0); max_block_size + 1]
+  for i in 0..layout.block_size() + 1 {
+    column = block * layout.block_size() + i
+    starts[i] = u32(column * full_rows + min(column, last_row_size))
+  }
+
+  Columns { header: proof_only(header), block: proof_only(block), starts }
+}
+
+// The position in the record of a data row's sample in the block's column i, or none for padding.
+pub inline fn Columns.position(self, data_row: Size, i: Size) -> Size? {
+  spec column = @block * @header.layout.block_size() + i
+  proved require i < @header.layout.block_size(), @block < @header.layout.block_count()
+
+  claim never panics
+  claim (result is not none) == has_sample(@header, data_row, column)
+  claim if result is some(at) {
+    at == position_of(@header, data_row, column) and at < @header.layout.sample_count
+  }
+
+  at = Int(@starts[i]) + data_row
+  if at < @starts[i + 1] { at } else { none }
+}
+
+// Sets the last data row's samples to zero, which leaves only what's in its padding.
+pub fn keep_padding(edit last_row: [F64], header: Header) {
+  proved require last_row.size == header.layout.row_size, header.layout.data_row_count() > 0
+
+  claim never panics
+
+  layout = header.layout
+  data_row = layout.data_row_count() - 1
+  for block in 0..layout.block_count() {
+    columns = Columns(header, block)
+    edit run = last_row[block * layout.block_size()..][..layout.block_size()]
+    for i in 0..run.size {
+      if columns.position(data_row, i) is not none { run[i] = 0.0 }
+    }
+  }
+}

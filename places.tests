@@ -1,0 +1,23 @@
+import ./summary
+
+// The positions of each data row's samples, in the order of their columns.
+fn positions_by_row(header: Header) -> List<List<Int>> {
+  var rows = List.filled(header.layout.data_row_count(), List<Int>())
+  for block in 0..header.layout.block_count() {
+    columns = Columns(header, block)
+    for data_row, edit row in rows {
+      for i in 0..header.layout.block_size() {
+        if columns.position(data_row, i) is some(at) { row.push(at) }
+      }
+    }
+  }
+
+  rows
+}
+
+test "each sample has one place" (sample_count: u8, packet_bits: u8) {
+  packet_count = 1 << (packet_bits % 9)
+  shape = layout.plan(sample_count, packet_count, packet_count / 4) else panic("it's short")
+  rows = positions_by_row(summary.header_for(List.filled(sample_count, i32(0)), shape, 0))
+  expect rows.flat_map(row => row).sorted() == List.filled_by(sample_count, i => i)
+}
