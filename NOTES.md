@@ -14,7 +14,8 @@ Where a batch has several records, these are about the chosen one, and rule 2 co
    record that was sent.
 4. A loss that the padding can make up for costs me nothing.
 5. A larger loss gives me the plain, least-squares estimate, unless I ask for a smooth one. The
-   plain error is spread over the whole record, grows with each loss, and is as large as I'm told.
+   plain error is spread over the whole record, within the limit that README.md gives. It grows with
+   each loss, and is as large as I'm told.
 6. No bytes that arrive can crash my receiver, or make it rebuild a record that's over my limit, or
    make smoothing work past its bound.
 7. No samples can crash my sender, and what `plan` tells me about sizes and losses is true.
@@ -25,6 +26,7 @@ Where a batch has several records, these are about the chosen one, and rule 2 co
 10. Nothing from another record ever gets into my samples, or into what I'm told about them. I get
     what the chosen record's packets would give alone, even if that's a failure.
 11. Looking for strays never changes or slows the answer for a batch from a single record.
+12. Packets in version 1 of the format still give the answers that they gave.
 
 ## Other rules
 - The sender chooses how many packets there are, and the least number of them that are spare. All
@@ -43,7 +45,8 @@ Where a batch has several records, these are about the chosen one, and rule 2 co
   error of zero, and so is one that smoothing happens to get right.
 - An estimate's samples are rounded to the nearest integer, and limited to the range of an `i32`.
 - An empty record is allowed, and is exact from any one of its packets.
-- Two records with the same id are still told apart by their length, options and fingerprint.
+- Two records with the same id are still told apart by their length, options and fingerprint, and by
+  their version of the format. The sender always writes version 2.
 - A record's roughness is the sum of (a - 2b + c)² over every three neighboring samples, and doesn't
   wrap around.
 - The smooth estimate is the least rough record of real numbers that satisfies the equations that

@@ -10,23 +10,34 @@ import crc
 import ./blocks
 import ./hadamard
 import ./layout { Layout, other_runs_are_kept, run_is_slice, tile_is_table }
-import ./packet { Header }
+import ./packet { Header, Version, latest_version }
 import ./places { Columns }
 import ./sent
 import ./signs { Signs }
 import ./summary
 import ./tables { row_of, zeros }
 
-pub fn encode(samples: [i32], layout: Layout, record_id: u32) -> List<List<u8>> {
+// Only tests ask for an older version, to check that its packets are still read.
+pub fn encode(
+  samples: [i32],
+  layout: Layout,
+  record_id: u32,
+  version: Version = latest_version,
+) -> List<List<u8>> {
   require samples.size == layout.sample_count
 
   claim never panics
   claim result.size == layout.packet_count
   claim every number, bytes in result {
-    sent.is_packet(bytes, samples, summary.header_for(samples, layout, record_id), u8(number))
+    sent.is_packet(
+      bytes,
+      samples,
+      summary.header_for(samples, layout, record_id, version),
+      u8(number),
+    )
   }
 
-  header = summary.header_for(samples, layout, record_id)
+  header = summary.header_for(samples, layout, record_id, version)
   rows = transformed_rows(samples, header)
   var packets = List.filled_by(layout.packet_count, number => packet.begin(header, u8(number)))
   prove every number, bytes in packets { is_draft(bytes, samples, header, u8(number), 0) }

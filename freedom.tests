@@ -15,7 +15,8 @@ test "a change loses just its part along the equations that arrived" (seed: u32)
   sample_count = 1 + rng.below(min(packet_count * row_size, 150))
   samples = noise(sample_count, 16, seed)
   layout = Layout { sample_count, packet_count, row_size }
-  packets = encoder.encode(samples, layout, seed)
+  version = each(1, 2)
+  packets = encoder.encode(samples, layout, seed, u8(version))
 
   // Fewer packets arrive than there are data rows, or just as many, which may not be enough.
   var numbers = List.filled_by(packet_count, i => i)
@@ -27,7 +28,8 @@ test "a change loses just its part along the equations that arrived" (seed: u32)
   if known.is_determined() { return }
 
   var change = List.filled_by(sample_count, _ => rng.float() - 0.5), expected = copy change
-  basis = Model(samples, Shape { sample_count, packet_count, row_size }, seed).basis(numbers)
+  basis =
+    Model(samples, Shape { sample_count, packet_count, row_size }, seed, version).basis(numbers)
   for direction in basis {
     overlap = math.dot(change, direction)
     for i in 0..sample_count { expected[i] -= overlap * direction[i] }

@@ -33,6 +33,13 @@ pub fn Shape.data_rows(self) -> List<Int> {
   rows
 }
 
+// Whether a column has a sample in the last data row. In version 2, each column earns an equal part
+// of that row's samples, and gets one whenever the parts so far make another whole.
+fn Shape.is_full(self, column: Int, version: Int) -> Bool {
+  count = (@sample_count - 1) % @row_size + 1
+  if version == 1 { column < count } else { column * count % @row_size + count >= @row_size }
+}
+
 pub data Model {
   mean: Int,
   places: List<Int>,  // Where each sample is in the padded list.
@@ -41,7 +48,7 @@ pub data Model {
   dealt: List<List<Int>>,  // Which coefficients each packet has.
 }
 
-pub fn Model.new(samples: [i32], shape: Shape, record_id: u32) -> Model {
+pub fn Model.new(samples: [i32], shape: Shape, record_id: u32, version: Int = 2) -> Model {
   var bytes = List<u8>()
   for sample in samples { bytes.put_le32(u32.wrap(sample)) }
   var state = (u64(record_id) << 32) + u64(crc.crc32c(0, bytes)), words = List<u64>()
@@ -51,7 +58,7 @@ pub fn Model.new(samples: [i32], shape: Shape, record_id: u32) -> Model {
   data_rows = shape.data_rows()
   for column in 0..shape.row_size {
     for i, row in data_rows {
-      if i * shape.row_size + column >= samples.size { continue }
+      if i == data_rows.size - 1 and not shape.is_full(column, version) { continue }
       places.push(row * shape.row_size + column)
       signs.push(1 - 2 * random_bit(words, 8 + row, column))
     }

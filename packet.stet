@@ -2,7 +2,7 @@
 // its record, since it may be the only one that arrives.
 //
 //   offset  size
-//        0     1  the format's version, which is 1
+//        0     1  the format's version, 1 or 2, which says where the samples go (places.stet)
 //        1     1  this packet's number, from 0
 //        2     1  log2 of the number of packets
 //        3     1  log2 of the number of coefficients in each
@@ -20,12 +20,15 @@ import crc
 import ./blocks
 import ./layout { Layout, max_packets, max_padded_size }
 
-const version = 1
+pub type Version = u8 where 1 <= it <= latest_version
+
+pub const latest_version = 2
 pub const header_size = 28
 const checksum_size = 4
 
 // What all the packets of a record have in common.
 pub data Header {
+  version: Version,
   layout: Layout,
   record_id: u32,
   fingerprint: u32,
@@ -67,7 +70,7 @@ pub spec fn Header.has_possible_energy(self) -> Bool { @energy().is_finite() and
 
 pub spec fn starts_with_header(bytes: [u8], header: Header, number: u8) -> Bool {
   bytes.size >= header_size
-    and bytes[0] == version
+    and bytes[0] == header.version
     and bytes[1] == number
     and bytes[2] <= 8
     and 1 << bytes[2] == header.layout.packet_count
@@ -131,7 +134,7 @@ pub fn begin(header: Header, number: u8) -> List<u8> {
   claim result.size == header_size and starts_with_header(result, header, number)
 
   layout = header.layout
-  var bytes: List<u8> = [version, number, log2(layout.packet_count), log2(layout.row_size)]
+  var bytes: List<u8> = [header.version, number, log2(layout.packet_count), log2(layout.row_size)]
   bytes.put_le32(u32(layout.sample_count))
   bytes.put_le32(header.record_id)
   bytes.put_le32(header.fingerprint)
@@ -178,10 +181,11 @@ pub fn parse(bytes: [u8]) -> Packet fails Damage {
   if bytes.size < header_size + checksum_size { fail :too_short }
   end = bytes.size - checksum_size
   if bytes.load_le32(end) != crc.crc32c(0, bytes[..end]) { fail :bad_checksum }
-  if bytes[0] != version { fail :unknown_version }
+  version = Version.of(bytes[0]) else fail :unknown_version
 
   layout = parse_layout(bytes[2], bytes[3], bytes.load_le32(4)) else fail :malformed
   header = Header {
+    version,
     layout,
     record_id: bytes.load_le32(8),
     fingerprint: bytes.load_le32(12),

@@ -1,5 +1,6 @@
 fn sample_header() -> Header {
   Header {
+    version: 2,
     layout: Layout { sample_count: 5, packet_count: 4, row_size: 2 },
     record_id: 7,
     fingerprint: 0x0403_0201,
@@ -28,7 +29,7 @@ fn with_byte(at: Size, value: u8) -> List<u8> {
 
 test "a packet worked by hand" {
   expect unsealed_sample() == concat([
-    [1, 3, 2, 1],
+    [2, 3, 2, 1],
     [5, 0, 0, 0],
     [7, 0, 0, 0],
     [1, 2, 3, 4],
@@ -55,7 +56,10 @@ test "a flipped bit or a missing end is noticed" {
 }
 
 test "a right checksum doesn't excuse impossible contents" {
-  expect parse(with_byte(0, 2)) fails :unknown_version
+  for version in [0, 3, 255] {
+    expect parse(with_byte(0, u8(version))) fails :unknown_version
+  }
+
   expect parse(with_byte(1, 4)) fails :malformed   // There are only four packets.
   expect parse(with_byte(2, 9)) fails :malformed   // 512 packets
   expect parse(with_byte(3, 23)) fails :malformed  // 2^25 coefficients

@@ -3,6 +3,9 @@
 // Samples run down the columns, so that if one row is estimated worse than the others, it isn't a
 // stretch of time that suffers. The last row may have too few to go round, so a column is either
 // full or one short.
+//
+// After a small loss, half of the error or more can be in the last row's few samples. So version 2
+// spaces the full columns evenly. In version 1 they all come first.
 
 part proofs/places
 
@@ -29,7 +32,14 @@ pub spec fn position_of(header: Header, data_row: Int, column: Int) -> Int {
 spec fn column_start(header: Header, column: Int) -> Int {
   opaque
 
-  column * (header.layout.data_row_count() - 1) + min(column, header.layout.last_row_size())
+  layout = header.layout
+  full_columns = if header.version == 1 {
+    min(column, layout.last_row_size())
+  } else {
+    column * layout.last_row_size() / layout.row_size
+  }
+
+  column * (layout.data_row_count() - 1) + full_columns
 }
 
 // One block of columns. Going a block at a time only touches a short stretch of the record.
@@ -54,7 +64,13 @@ pub inline fn Columns.new(header: Header, block: Size) -> Columns {
   var starts = [u32(0); max_block_size + 1]
   for i in 0..layout.block_size() + 1 {
     column = block * layout.block_size() + i
-    starts[i] = u32(column * full_rows + min(column, last_row_size))
+    full_columns = if header.version == 1 {
+      min(column, last_row_size)
+    } else {
+      (column * last_row_size) >> layout.row_size.trailing_zeros()
+    }
+
+    starts[i] = u32(column * full_rows + full_columns)
   }
 
   Columns { header: proof_only(header), block: proof_only(block), starts }

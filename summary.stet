@@ -2,19 +2,24 @@
 
 import crc
 import ./layout { Layout }
-import ./packet { Header }
+import ./packet { Header, Version, latest_version }
 
-pub fn header_for(samples: [i32], layout: Layout, record_id: u32) -> Header {
+pub fn header_for(
+  samples: [i32],
+  layout: Layout,
+  record_id: u32,
+  version: Version = latest_version,
+) -> Header {
   require samples.size == layout.sample_count
 
   claim never panics
   claim terminates
   claim result.layout == layout and result.record_id == record_id and result.has_possible_energy()
-  claim result.fingerprint == fingerprint(samples)
+  claim result.version == version and result.fingerprint == fingerprint(samples)
 
   mean = mean_of(samples)
   energy_bits = energy_of(samples, mean).bits()
-  Header { layout, record_id, fingerprint: fingerprint(samples), mean, energy_bits }
+  Header { version, layout, record_id, fingerprint: fingerprint(samples), mean, energy_bits }
 }
 
 // Returns the CRC-32C of the samples' little-endian bytes.

@@ -2,6 +2,7 @@ import crc
 import random
 import ./blocks
 import ./model { Model, Shape, noise, rms_difference }
+import ./version_1
 
 fn shape_for(size: Size, options: Options) -> Shape {
   Shape.shortest(size, options.packets, options.spare else (options.packets / 4))
@@ -209,10 +210,11 @@ test "layouts with far more room than samples are decoded as the model says" (se
   row_size = 1 << rng.below(8)
   sample_count = rng.below(min(packet_count * row_size, 140) + 1)
   samples = noise(sample_count, 1 + rng.below(32), seed)
+  version = each(1, 2)
   expect_decoded_as(
-    Model(samples, Shape { sample_count, packet_count, row_size }, seed),
+    Model(samples, Shape { sample_count, packet_count, row_size }, seed, version),
     samples,
-    encoder.encode(samples, Layout { sample_count, packet_count, row_size }, seed),
+    encoder.encode(samples, Layout { sample_count, packet_count, row_size }, seed, u8(version)),
     shuffled_numbers(packet_count, seed)[rng.below(packet_count)..],
   )
 }
@@ -334,7 +336,15 @@ test "forged packets can't crash the receiver, or make a wrong exact record" (
 
 test "the largest coefficients that a packet can hold are refused, at any loss" {
   shape = Layout { sample_count: 12_000, packet_count: 256, row_size: 64 }
-  header = packet.Header { layout: shape, record_id: 0, fingerprint: 0, mean: 0, energy_bits: 0 }
+  header = packet.Header {
+    version: 2,
+    layout: shape,
+    record_id: 0,
+    fingerprint: 0,
+    mean: 0,
+    energy_bits: 0,
+  }
+
   value = each(-(1 << 56), (1 << 56) - 1)
   packets = List.filled_by(256, number => {
     var bytes = packet.begin(header, u8(number))
@@ -361,6 +371,6 @@ test "the guarantee holds for closely related rows" (seed: u32) {
 // model too.
 test "the format hasn't changed" {
   samples = List.filled_by(20_000, i => i32(i * i % 1009))
-  packets = encode(samples, Options { packets: 256, record_id: 7 })
+  packets = version_1.encode(samples, Options { packets: 256, record_id: 7 })
   expect crc.crc32(0, packets.flat_map(bytes => bytes)) == 1_672_744_918
 }

@@ -6,6 +6,7 @@ import sim
 import swell
 
 data Forgery {
+  version: u8,
   packet_bits: u8,
   row_bits: u8,
   sample_count: Int,
@@ -22,6 +23,7 @@ fn any_forgery(max_padded_bits: Int = 15) -> Forgery {
   room = row_size << packet_bits
   full_rows = Sim.below(1 << packet_bits) * row_size
   Forgery {
+    version: u8(1 + Sim.below(2)),
     packet_bits: u8(packet_bits),
     row_bits: u8(row_bits),
     sample_count: sim.one_of([0, 1, full_rows, full_rows + 1, Sim.below(room), room - 1, room]),
@@ -32,7 +34,7 @@ fn any_forgery(max_padded_bits: Int = 15) -> Forgery {
 }
 
 fn Forgery.header(self, number: Int) -> List<u8> {
-  var bytes: List<u8> = [1, u8(number), @packet_bits, @row_bits]
+  var bytes: List<u8> = [@version, u8(number), @packet_bits, @row_bits]
   for word in [u32(@sample_count), 7, @fingerprint, u32.wrap(@mean)] { bytes.put_le32(word) }
   bytes.put_le64(@energy.bits())
   bytes
@@ -107,6 +109,7 @@ test "smoothing forged packets changes no label or failure, and gives sound numb
 test "a small packet that describes a huge record is refused, however few samples it has" {
   sample_count = each(0, 1, 1 << 24)
   forgery = Forgery {
+    version: u8(each(1, 2)),
     packet_bits: 8,
     row_bits: 16,
     sample_count,

@@ -66,7 +66,7 @@ fn barely_fixed_rows(equations: [Int], first: [Int], others: [Int]) -> List<Int>
   lost + last
 }
 
-// Rows of two, the last of which ends in padding.
+// Rows of two, the last of which is half padding.
 fn shape_with(spare: Int) -> Shape {
   Shape { sample_count: 2 * (256 - spare) - 1, packet_count: 256, row_size: 2 }
 }
@@ -96,8 +96,8 @@ fn expect_least_squares(shape: Shape, lost_rows: [Int], seed: u32) {
   for i, sample in smooth.samples { expect is_within(sample, smooth_ideal[i], margin) }
 }
 
-// There are two sets of equations that an estimate solves: the padding's, and those with the end of
-// the last row.
+// There are two sets of equations that an estimate solves: the padding's, and those with the last
+// row's padding too.
 test "an estimate is the least-squares one when its equations only just fix it" (seed: u32) {
   var rng = random.new(seed), rows = List.filled_by(256, row => row)
   rng.shuffle(edit rows)

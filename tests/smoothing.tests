@@ -1,7 +1,9 @@
-// Smooth estimates, as a user of the package sees them.
+// Smooth estimates, as a user of the package sees them. Those with exact figures are from
+// version 1's packets, whose answers mustn't change.
 
 import swell { Estimate, Options, SmoothEstimate }
 import ../model { noise, rms_difference, sea_from }
+import ../version_1
 
 fn sea() -> List<i32> { sea_from(0, 3000) }
 
@@ -33,7 +35,7 @@ fn expect_good_guess(found: SmoothEstimate, sent: [i32]) {
 
 test "a sea that lost 24 packets is off by 3, and not by 182" {
   expect sea()[..5] == [283, 424, 499, 543, 582]
-  arrived = swell.encode(sea())[24..]
+  arrived = version_1.encode(sea())[24..]
   (_, found) = estimates_from(arrived)
   expect_settled(found, "182.3", "363.8")
   expect found.samples[..4] == [285, 416, 504, 544]
@@ -44,14 +46,14 @@ test "a sea that lost 24 packets is off by 3, and not by 182" {
 }
 
 test "a sea that lost 48 packets is off by 45" {
-  (_, found) = estimates_from(swell.encode(sea())[48..])
+  (_, found) = estimates_from(version_1.encode(sea())[48..])
   expect_settled(found, "374.8", "742.0")
   expect error_of(found, sea()).to_fixed(1) == "45.0"
   expect_good_guess(found, sea())
 }
 
 test "a burst of eight is exact if it's solved, and otherwise nearly so" {
-  packets = swell.encode(sea())
+  packets = version_1.encode(sea())
   expect swell.decode_smooth(packets[8..]) == :exact(sea())
 
   (_, found) = estimates_from(packets[..5] + packets[13..])
@@ -60,7 +62,7 @@ test "a burst of eight is exact if it's solved, and otherwise nearly so" {
 }
 
 test "smoothing makes rough readings worse, and the likely error shows it" {
-  (_, found) = estimates_from(swell.encode(rough_readings())[24..])
+  (_, found) = estimates_from(version_1.encode(rough_readings())[24..])
   expect_settled(found, "118.4", "230.7")
   expect error_of(found, rough_readings()).to_fixed(1) == "163.8"
   expect found.likely_error > found.plain_error
@@ -77,7 +79,7 @@ test "the likely error is a good guess for smooth, noisy and rough readings" {
 }
 
 fn one_wave() -> List<List<u8>> {
-  swell.encode([0, 500, 800, 900, 700, 300], Options { packets: 8, spare: 2 })
+  version_1.encode([0, 500, 800, 900, 700, 300], Options { packets: 8, spare: 2 })
 }
 
 test "a short record becomes the least rough one" {
@@ -95,7 +97,7 @@ test "smoothing goes no further than the plain error, and a lucky answer is stil
 }
 
 test "of many straight lines, the nearest is taken" {
-  packets = swell.encode([100, 400, 200, 900], Options { packets: 4, spare: 0 })
+  packets = version_1.encode([100, 400, 200, 900], Options { packets: 4, spare: 0 })
   (plain, found) = estimates_from(packets[3..])
   expect plain.samples == [150, 150, 150, 650]
   expect found.samples == [-100, 114, 329, 543]
@@ -106,7 +108,8 @@ test "of many straight lines, the nearest is taken" {
 }
 
 test "two samples have no roughness, so they stay where they are" {
-  (plain, found) = estimates_from(swell.encode([100, 700], Options { packets: 2, spare: 0 })[..1])
+  (plain, found) =
+    estimates_from(version_1.encode([100, 700], Options { packets: 2, spare: 0 })[..1])
   expect plain.samples == [400, 400] and found.samples == [400, 400]
   expect_settled(found, "300.0", "300.0")
 }

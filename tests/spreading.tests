@@ -32,11 +32,18 @@ fn added_up(records: [List<F64>]) -> List<F64> {
   List.filled_by(records[0].size, i => records.sum(squares => squares[i]))
 }
 
+// Adding up wouldn't notice if each record had a spoiled stretch in a different place.
+fn usual_worst_tenth(records: [List<F64>]) -> F64 {
+  records.sum(squares => worst_tenth(squares)) / F64(records.size)
+}
+
 test "the error doesn't gather at the start of a record that only just needs its last row" {
   (size, packets, first_lost, last_lost) =
     each((3100, 8, 0, 3), (1060, 2, 0, 0), (3600, 16, 6, 13), (3600, 32, 13, 30))
   lost = List.filled_by(last_lost + 1 - first_lost, i => first_lost + i)
-  expect worst_tenth(added_up(squared_errors(sea_from(0, size), Options { packets }, lost))) <= 0.25
+  records = squared_errors(sea_from(0, size), Options { packets }, lost)
+  expect worst_tenth(added_up(records)) <= 0.25
+  expect usual_worst_tenth(records) <= 0.25
 }
 
 // Half of the lengths only just need their last row.
@@ -80,7 +87,12 @@ test "no tenth of a sea has over a quarter of the error, whatever the options an
 
   // An estimate lacks an equation for each sample of some row, and the last row has the fewest.
   last_row_size = (samples.size - 1) % shape.row_size + 1
-  if max(last_row_size, samples.size - (packets - count) * shape.row_size) < 10 { return }
+  missing = max(last_row_size, samples.size - (packets - count) * shape.row_size)
+  if missing < 10 { return }
 
-  expect worst_tenth(added_up(squared_errors(samples, options, order[..count]))) <= 0.25
+  records = squared_errors(samples, options, order[..count])
+  expect worst_tenth(added_up(records)) <= 0.25
+
+  // A single record is uneven by chance, unless many equations are missing.
+  if missing >= 100 { expect usual_worst_tenth(records) <= 0.25 }
 }

@@ -4,6 +4,7 @@ import crc
 import random
 import swell { Options }
 import ../model { sea_from }
+import ../version_1
 
 fn record_a() -> List<i32> { sea_from(0, 3000) }
 fn record_b() -> List<i32> { sea_from(3000, 3000) }
@@ -37,7 +38,7 @@ fn expect_refused(batch: [List<u8>], reason: swell.DecodeError, limit: Size = 1 
 }
 
 fn expect_a_with_24_lost(batch: [List<u8>]) {
-  alone = swell.encode(record_a())[24..]
+  alone = version_1.encode(record_a())[24..]
   :estimate(plain) = swell.decode(batch) else panic("too much was lost for an exact record")
   expect plain.packets_lost == 24 and plain.rms_error.to_fixed(1) == "182.3"
   expect swell.decode(alone) == :estimate(plain)
@@ -53,7 +54,7 @@ test "one stray doesn't cost a whole record" {
 }
 
 test "strays don't stand in for lost packets" {
-  expect_a_with_24_lost(swell.encode(record_a())[24..] + swell.encode(record_b())[..10])
+  expect_a_with_24_lost(version_1.encode(record_a())[24..] + version_1.encode(record_b())[..10])
 }
 
 test "the record with the most packets is chosen, and not the first" {
@@ -62,7 +63,7 @@ test "the record with the most packets is chosen, and not the first" {
 
 test "a damaged packet counts for no record" {
   a = swell.encode(record_a())
-  wave = swell.encode([0, 500, 800, 900, 700, 300], Options { packets: 8, spare: 2 })
+  wave = version_1.encode([0, 500, 800, 900, 700, 300], Options { packets: 8, spare: 2 })
   batch = wave[3..] + a[..3] + a[3..13].map(bytes => damaged(bytes))
   :estimate(found) = swell.decode(batch) else panic("too much was lost for an exact record")
   expect found.samples == [50, 500, 850, 900, 650, 250]
@@ -90,12 +91,12 @@ test "20,000 other records change nothing" {
     batch.push(swell.encode([1, 2, 3], Options { record_id: u32(id) })[0])
   }
 
-  expect_a_with_24_lost(batch + swell.encode(record_a())[24..])
+  expect_a_with_24_lost(batch + version_1.encode(record_a())[24..])
 }
 
 test "copies of a stray count once, even if they differ" {
-  a = swell.encode(record_a())
-  stray = swell.encode(record_b())[5]
+  a = version_1.encode(record_a())
+  stray = version_1.encode(record_b())[5]
   expect_a_with_24_lost(a[24..] + List.filled(100, stray))
   expect_a_with_24_lost(a[24..] + List.filled_by(100, i => forged(stray, u8(i))))
 }
@@ -124,6 +125,14 @@ test "a record can have 256 packets to another's 255" {
   expect_exact(batch, record_a())
 }
 
+test "the same samples in two versions of the format are two records" {
+  older = version_1.encode(record_a())
+  newer = swell.encode(record_a())
+  expect older[0][0] == 1 and newer[0][0] == 2
+  expect_refused(older + newer, :mixed_records)
+  expect_a_with_24_lost(newer[..24] + older[24..])
+}
+
 // Each of these differs from the first in just one thing that its sender chose.
 fn similar_records() -> List<List<List<u8>>> {
   [
@@ -133,6 +142,7 @@ fn similar_records() -> List<List<List<u8>>> {
     swell.encode([10, 20, 30, 40, 50], Options { packets: 8, record_id: 1 }),
     swell.encode([10, 20, 30, 40, 50], Options { packets: 8, spare: 4 }),
     swell.encode([10, 20, 30, 40, 50], Options { packets: 4 }),
+    version_1.encode([10, 20, 30, 40, 50], Options { packets: 8 }),
   ]
 }
 

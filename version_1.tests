@@ -2,11 +2,16 @@
 // when it sent them.
 
 import crc
-import swell { Options }
-import ../model { noise, sea_from }
+import ./encoder
+import ./layout
+import ./model { noise, sea_from }
+import ./swell { Options }
 
 pub fn encode(samples: [i32], options: Options = Options {}) -> List<List<u8>> {
-  swell.encode(samples, options)
+  packet_count = layout.PacketCount(options.packets)
+  shape = layout.plan(samples.size, packet_count, options.spare else (packet_count / 4))
+    else panic("the tests' records aren't too long")
+  encoder.encode(samples, shape, options.record_id, version: 1)
 }
 
 fn checksum_of(samples: [i32]) -> u32 {
