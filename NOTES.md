@@ -36,7 +36,8 @@ Where a batch has several records, these are about the chosen one, and rule 2 co
 - Thousands of strays don't make decoding slow, whatever sizes their records have.
 - The default id is always 0.
 - "Across the whole record" means every stretch of time. A few closely related losses put all of
-  their error in some of the samples, at regular intervals, and leave the others exact.
+  their error in some of the samples, at regular intervals, and leave the others exact. Which
+  samples those are depends on the record's id and contents.
 - With more than 37 losses, a determined record may be called an estimate, by a chance of about one
   in 10^18. No such loss is known.
 - The record's mean, rounded down, travels in every packet and is taken out before the transform.

@@ -52,6 +52,7 @@ pub fn Model.new(samples: [i32], shape: Shape, record_id: u32, version: Int = 2)
   var bytes = List<u8>()
   for sample in samples { bytes.put_le32(u32.wrap(sample)) }
   var state = (u64(record_id) << 32) + u64(crc.crc32c(0, bytes)), words = List<u64>()
+  first = if version == 1 { 0 } else { Int(splitmix.mix(state) % u64(max(samples.size, 1))) }
   for _ in 0..264 * shape.row_size.ceil_div(64) { words.push(splitmix.next(edit state)) }
 
   var places = List<Int>(), signs = List<Int>()
@@ -63,6 +64,10 @@ pub fn Model.new(samples: [i32], shape: Shape, record_id: u32, version: Int = 2)
       signs.push(1 - 2 * random_bit(words, 8 + row, column))
     }
   }
+
+  // The first place is for that sample, and the earlier samples come last.
+  places = places.last_items(first) + places[..samples.size - first]
+  signs = signs.last_items(first) + signs[..samples.size - first]
 
   dealt = shape.sending_order().map(row => List.filled_by(shape.row_size, column => {
     var twist = 0

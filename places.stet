@@ -6,11 +6,15 @@
 //
 // After a small loss, half of the error or more can be in the last row's few samples. So version 2
 // spaces the full columns evenly. In version 1 they all come first.
+//
+// Evenly spaced samples could all be on crests, which have larger errors. So version 2 also starts
+// at a pseudo-random sample, and wraps around at the record's end.
 
 part proofs/places
 
 import ./layout { max_block_size }
 import ./packet { Header }
+import ./signs { Signs }
 
 // Whether a sample goes at this place in the data rows. The other places are padding.
 pub spec fn has_sample(header: Header, data_row: Int, column: Int) -> Bool {
@@ -25,7 +29,14 @@ pub spec fn has_sample(header: Header, data_row: Int, column: Int) -> Bool {
 pub spec fn position_of(header: Header, data_row: Int, column: Int) -> Int {
   opaque
 
-  column_start(header, column) + data_row
+  at = first_sample(header) + column_start(header, column) + data_row
+  if at < header.layout.sample_count { at } else { at - header.layout.sample_count }
+}
+
+fn first_sample(header: Header) -> Size {
+  claim result < header.layout.sample_count or result == 0
+
+  if header.version == 1 { 0 } else { Signs(header).first_sample(header.layout.sample_count) }
 }
 
 // How many samples the earlier columns have.
@@ -46,10 +57,14 @@ spec fn column_start(header: Header, column: Int) -> Int {
 pub type Columns {
   pub readonly header: ProofOnly<Header>,
   pub readonly block: ProofOnly<Size>,
-  starts: [u32; max_block_size + 1],  // With one more, for where the last column ends.
+  sample_count: Size,
+  // Before wrapping, and with one more for the last column's end.
+  starts: [u32; max_block_size + 1],
 }
+  claim @sample_count == @header.layout.sample_count
   claim every i in 0..=@header.layout.block_size() {
-    @starts[i] == column_start(@header, @block * @header.layout.block_size() + i)
+    @starts[i]
+      == first_sample(@header) + column_start(@header, @block * @header.layout.block_size() + i)
   }
 
 pub inline fn Columns.new(header: Header, block: Size) -> Columns {
@@ -61,6 +76,7 @@ pub inline fn Columns.new(header: Header, block: Size) -> Columns {
   layout = header.layout
   full_rows = layout.data_row_count() - 1
   last_row_size = layout.last_row_size()
+  first = first_sample(header)
   var starts = [u32(0); max_block_size + 1]
   for i in 0..layout.block_size() + 1 {
     column = block * layout.block_size() + i
@@ -70,10 +86,15 @@ pub inline fn Columns.new(header: Header, block: Size) -> Columns {
       (column * last_row_size) >> layout.row_size.trailing_zeros()
     }
 
-    starts[i] = u32(column * full_rows + full_columns)
+    starts[i] = u32(first + column * full_rows + full_columns)
   }
 
-  Columns { header: proof_only(header), block: proof_only(block), starts }
+  Columns {
+    header: proof_only(header),
+    block: proof_only(block),
+    sample_count: layout.sample_count,
+    starts,
+  }
 }
 
 // The position in the record of a data row's sample in the block's column i, or none for padding.
@@ -88,7 +109,8 @@ pub inline fn Columns.position(self, data_row: Size, i: Size) -> Size? {
   }
 
   at = Int(@starts[i]) + data_row
-  if at < @starts[i + 1] { at } else { none }
+  if at >= @starts[i + 1] { return none }
+  if at < @sample_count { at } else { at - @sample_count }
 }
 
 // Sets the last data row's samples to zero, which leaves only what's in its padding.

@@ -371,6 +371,7 @@ test "the guarantee holds for closely related rows" (seed: u32) {
 // model too.
 test "the format hasn't changed" {
   samples = List.filled_by(20_000, i => i32(i * i % 1009))
-  packets = version_1.encode(samples, Options { packets: 256, record_id: 7 })
-  expect crc.crc32(0, packets.flat_map(bytes => bytes)) == 1_672_744_918
+  options = Options { packets: 256, record_id: 7 }
+  expect crc.crc32(0, version_1.encode(samples, options).flat_map(bytes => bytes)) == 1_672_744_918
+  expect crc.crc32(0, encode(samples, options).flat_map(bytes => bytes)) == 3_058_401_492
 }

@@ -30,23 +30,30 @@ pub proof fn places_differ(header: Header, row_a: Int, column_a: Int, row_b: Int
   if column_b < column_a { columns_are_in_order(header, column_b + 1, column_a) }
 }
 
-// The last column before `end` that starts at or before this position.
-spec fn column_of(header: Header, position: Int, end: Int) -> Int {
+// The last column before `end` that starts after at most this many samples.
+spec fn column_of(header: Header, order: Int, end: Int) -> Int {
   claim 0 <= result < max(end, 1)
-  claim result == 0 or column_start(header, result) <= position
-  claim result + 1 >= end or position < column_start(header, result + 1)
+  claim result == 0 or column_start(header, result) <= order
+  claim result + 1 >= end or order < column_start(header, result + 1)
 
   if end <= 1 { return 0 }
-  if column_start(header, end - 1) <= position { return end - 1 }
-  column_of(header, position, end - 1)
+  if column_start(header, end - 1) <= order { return end - 1 }
+  column_of(header, order, end - 1)
 }
 
 // The data row and the column of a sample.
 pub spec fn place_of(header: Header, position: Int) -> (Int, Int) {
   opaque
 
-  column = column_of(header, position, header.layout.row_size)
-  (position - column_start(header, column), column)
+  first = first_sample(header)
+  order = if position >= first {
+    position - first
+  } else {
+    position - first + header.layout.sample_count
+  }
+
+  column = column_of(header, order, header.layout.row_size)
+  (order - column_start(header, column), column)
 }
 
 // Every sample has a place.

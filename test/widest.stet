@@ -7,7 +7,8 @@ import swell { Options }
 
 const size = 1 << 24
 
-// The signs come from the fingerprint, so the last sample is spent on making that zero.
+// The signs come from the fingerprint, so the last sample is spent on making that zero. With an
+// id of zero too, the table starts at the first sample.
 fn aligned_samples(low: i32, high: i32) -> List<i32> {
   var samples = List.filled_by(size - 1, i => {
     signs = splitmix.mix(u64(264 * (i / 64) + 9) *% splitmix.increment)

@@ -96,3 +96,15 @@ test "no tenth of a sea has over a quarter of the error, whatever the options an
   // A single record is uneven by chance, unless many equations are missing.
   if missing >= 100 { expect usual_worst_tenth(records) <= 0.25 }
 }
+
+// These losses put 70% of the error or more in the last row, whose few samples may fall on crests.
+test "the error is spread even when a few samples have most of it" {
+  set_time_limit(120s)
+  (size, packets, spare) = each((1546, 64, 57), (1034, 256, 247), (1038, 256, 247))
+  rows = Shape.shortest(size, packets, spare).sending_order()
+  lost = List
+    .filled_by(packets, number => number)
+    .filter(number => (rows[number] ^ (packets - 1)).count_ones() != 1)
+  records = squared_errors(sea_from(0, size), Options { packets, spare }, lost)
+  expect worst_tenth(added_up(records)) <= 0.25
+}
