@@ -58,6 +58,7 @@ pub type Columns {
   pub readonly header: ProofOnly<Header>,
   pub readonly block: ProofOnly<Size>,
   sample_count: Size,
+
   // Before wrapping, and with one more for the last column's end.
   starts: [u32; max_block_size + 1],
 }
@@ -80,12 +81,15 @@ pub inline fn Columns.new(header: Header, block: Size) -> Columns {
   var starts = [u32(0); max_block_size + 1]
   for i in 0..layout.block_size() + 1 {
     column = block * layout.block_size() + i
+    proof shift_divides(header, column)
+    proof columns_are_in_order(header, column, column)
     full_columns = if header.version == 1 {
       min(column, last_row_size)
     } else {
       (column * last_row_size) >> layout.row_size.trailing_zeros()
     }
 
+    prove column * full_rows + full_columns == column_start(header, column)
     starts[i] = u32(first + column * full_rows + full_columns)
   }
 
@@ -108,6 +112,7 @@ pub inline fn Columns.position(self, data_row: Size, i: Size) -> Size? {
     at == position_of(@header, data_row, column) and at < @header.layout.sample_count
   }
 
+  proof columns_are_in_order(@header, column, column + 1)
   at = Int(@starts[i]) + data_row
   if at >= @starts[i + 1] { return none }
   if at < @sample_count { at } else { at - @sample_count }

@@ -9,6 +9,17 @@ proof fn columns_are_in_order(header: Header, column: Int, later: Int) {
   claim column_start(header, later) <= header.layout.sample_count
 }
 
+// Rows are a power of two long, so the code can shift where the rule divides.
+proof fn shift_divides(header: Header, column: Size) {
+  spec layout = header.layout
+
+  require column <= layout.row_size
+
+  spec product = column * layout.last_row_size()
+  claim 0 <= product <= 1 << 48
+  claim product >> layout.row_size.trailing_zeros() == product / layout.row_size
+}
+
 // Each place that has a sample has one of the record's.
 pub proof fn place_has_a_sample(header: Header, data_row: Int, column: Int) {
   require has_sample(header, data_row, column)
@@ -26,6 +37,9 @@ pub proof fn places_differ(header: Header, row_a: Int, column_a: Int, row_b: Int
 
   claim row_a == row_b and column_a == column_b
 
+  columns_are_in_order(header, column_a, column_a + 1)
+  columns_are_in_order(header, column_b, column_b + 1)
+  prove column_start(header, column_a) + row_a == column_start(header, column_b) + row_b
   if column_a < column_b { columns_are_in_order(header, column_a + 1, column_b) }
   if column_b < column_a { columns_are_in_order(header, column_b + 1, column_a) }
 }
