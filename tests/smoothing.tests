@@ -114,6 +114,39 @@ test "two samples have no roughness, so they stay where they are" {
   expect_settled(found, "300.0", "300.0")
 }
 
+fn expect_no_guess(found: SmoothEstimate, plain_error: Str, ceiling: Str) {
+  expect found.plain_error.to_fixed(1) == plain_error
+  expect found.error_ceiling.to_fixed(1) == ceiling
+  expect found.likely_error == found.error_ceiling
+}
+
+test "one packet doesn't support a guess, however smooth it looks" {
+  (_, longer) = estimates_from([version_1.encode(sea_from(0, 600), Options { record_id: 82 })[0]])
+  expect_no_guess(longer, "455.8", "896.0")
+
+  (_, shorter) = estimates_from([version_1.encode(sea_from(0, 96))[16]])
+  expect_no_guess(shorter, "455.0", "910.0")
+}
+
+test "an eighth of the equations doesn't support a guess, and more do" {
+  for id in 0..100 {
+    packets = version_1.encode(sea_from(0, 96), Options { record_id: u32(id) })
+    (_, found) = estimates_from(packets[..6])
+    expect found.likely_error == found.error_ceiling
+  }
+
+  (_, found) = estimates_from(version_1.encode(sea_from(0, 96))[..7])
+  expect found.likely_error.to_fixed(1) == "145.6" and found.error_ceiling.to_fixed(1) == "785.9"
+}
+
+test "four equations don't support a guess, and five do" {
+  (_, from_four) = estimates_from(one_wave()[4..])
+  expect_no_guess(from_four, "248.3", "473.8")
+
+  (_, found) = estimates_from(one_wave()[3..])
+  expect found.likely_error.to_fixed(1) == "18.1" and found.error_ceiling.to_fixed(1) == "63.5"
+}
+
 test "one packet of a sea runs out of work, and is still within its ceiling" {
   arrived = swell.encode(sea())[..1]
   (_, found) = estimates_from(arrived)
