@@ -169,6 +169,18 @@ pub fn Model.smooth_estimate(self, basis: [List<F64>]) -> (List<F64>, F64) {
   (List.filled_by(plain.size, i => plain[i] + part * way[i]), moved)
 }
 
+// Whether this many independent equations are too few to guess a smooth estimate's error from.
+pub fn are_too_few(equations: Int, samples: Int) -> Bool {
+  equations <= 4 or F64(equations) <= F64(samples) / 8.0
+}
+
+// README.md's guess at the error of an unrounded smooth estimate, before it's limited.
+pub fn guessed_error(estimate: [F64], equations: Int) -> F64 {
+  differences = bends(bends(estimate))
+  missing = 1.0 - F64(equations) / F64(estimate.size)
+  (missing / F64(differences.size)).sqrt() * norm(differences) / (6.0 * (1.0 - missing).powi(2))
+}
+
 // Whether a sample is within a margin of an ideal one, once that's limited to 32 bits.
 pub fn is_within(sample: i32, ideal: F64, margin: F64) -> Bool {
   (F64(sample) - ideal.clamp(-2_147_483_648.0, 2_147_483_647.0)).abs() <= margin

@@ -40,6 +40,12 @@ pub fn improve(fit: Fit) -> SmoothEstimate {
   claim identical((result.plain_error, result.rms_signal), (fit.rms_error, fit.rms_signal))
   claim are_ordered(result.plain_error, result.likely_error, result.error_ceiling)
 
+  // With so few equations, nothing lower than the ceiling is ever given as likely.
+  spec equations = result.samples.size - fit.missing_equations
+  claim if equations <= 4 or 8 * equations <= result.samples.size {
+    identical(result.likely_error, result.error_ceiling)
+  }
+
   var values = fit.centered_samples()
   found = roughness.search(values, Freedom(fit), max_steps(fit.header.layout))
 

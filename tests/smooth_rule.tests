@@ -2,7 +2,7 @@
 
 import random
 import swell { Options }
-import ../model { Model, Shape, is_within, noise, rms_difference }
+import ../model { Model, Shape, are_too_few, guessed_error, is_within, noise, rms_difference }
 
 type Kind = noise | wave | ramp | extremes
 
@@ -39,11 +39,19 @@ fn expect_as_modeled(samples: [i32], options: Options, numbers: [Int]) -> Bool {
   error = rms_difference(samples, found.samples.map(sample => F64(sample)))
   expect error - margin <= found.error_ceiling <= 2.0 * found.plain_error
   expect 0.0 <= found.likely_error <= found.error_ceiling
+  is_guess = not are_too_few(basis.size, samples.size)
+  if not is_guess { expect found.likely_error == found.error_ceiling }
   if not found.is_settled { return false }
 
   (ideal, moved) = model.smooth_estimate(basis)
   expect (found.error_ceiling - found.plain_error - moved).abs() <= 1e-6 * found.rms_signal
   for i, sample in found.samples { expect is_within(sample, ideal[i], margin) }
+  if is_guess {
+    guess = guessed_error(ideal, basis.size)
+    expected = min(max(guess, found.plain_error - moved), found.plain_error + moved)
+    expect (found.likely_error - expected).abs() <= 1e-6 * found.rms_signal
+  }
+
   true
 }
 
