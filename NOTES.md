@@ -58,4 +58,5 @@ Where a batch has several records, these are about the chosen one, and rule 2 co
   rule's answer. If the work runs out first, I get the best so far and am told that it didn't
   settle, and only this closeness is waived.
 - A smooth estimate's ceiling is the plain error plus the distance that it moved. Its likely error
-  is a guess, from zero to the ceiling.
+  is a guess, from zero to the ceiling. It's the ceiling if the independent equations that arrived
+  number four or fewer, or at most an eighth of the samples.

@@ -15,7 +15,8 @@ pub data SmoothEstimate {
   // rounding as an Estimate's rms_error. It's plain_error, plus how far smoothing moved them.
   error_ceiling: F64,
 
-  // A guess at the real error, from zero to the ceiling. README.md gives the rule, and its limits.
+  // A guess at the real error, from zero to the ceiling. It's the ceiling if too little arrived to
+  // support a guess. README.md gives the rule, and its limits.
   likely_error: F64,
 
   // False if the work ran out first. The samples are then the best so far, and the rest still
@@ -83,8 +84,10 @@ fn errors_after(moved: F64, plain_error: F64, guess: F64) -> (F64, F64) {
 // slope. A small loss sees the square root of its share of them, and undoes that by moving a sixth
 // as far. The last factor, which makes up for larger losses, was fitted to measurements.
 fn guessed_error(values: [F64], fit: Fit) -> F64 {
-  // A cubic can fit four equations and has no fourth differences, so they'd tell us nothing.
-  if values.size - fit.missing_equations <= 4 { return fit.rms_error }
+  // A smooth curve can fit a few equations whatever was sent, and a cubic, which has no fourth
+  // differences, can fit four. Then only the ceiling limits the error.
+  equations = values.size - fit.missing_equations
+  if equations <= 4 or 8 * equations <= values.size { return F64.infinity() }
 
   fourth_differences = List.filled_by(values.size - 4, i => {
     values[i] - 4.0 * values[i + 1] + 6.0 * values[i + 2] - 4.0 * values[i + 3] + values[i + 4]

@@ -104,7 +104,7 @@ test "of many straight lines, the nearest is taken" {
   expect_settled(found, "180.3", "343.9")
 
   // A line fits so few equations whatever was sent, so its smoothness is no comfort.
-  expect found.likely_error == found.plain_error
+  expect found.likely_error == found.error_ceiling
 }
 
 test "two samples have no roughness, so they stay where they are" {
