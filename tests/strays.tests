@@ -112,6 +112,13 @@ test "a tie for the most is refused as mixed, and a tie among strays doesn't mat
   expect_exact(b[1..] + c[1..] + a, record_a())
 }
 
+test "the message for a tie says that it's a tie" {
+  var rng = random.new(1), batch = swell.encode(record_a()) + swell.encode(record_b())
+  rng.shuffle(edit batch)
+  expect_refused(batch, :mixed_records)
+  expect "{swell.DecodeError.mixed_records}" == "two or more records tie for the most packets"
+}
+
 test "strays that outnumber a complete record are chosen over it" {
   a = swell.encode(record_a())
   complete = swell.encode([1, 2, 3], Options { packets: 4 })
