@@ -153,6 +153,11 @@ fn similar_records() -> List<List<List<u8>>> {
   ]
 }
 
+fn message_for(batch: [List<u8>], limit: Size) -> Text? {
+  _ = swell.decode(batch, limit) catch reason { return "{reason}" }
+  none
+}
+
 // The test knows which record each packet came from, so it never compares headers.
 test "any batch gets the answer of the record that has the most packets" (seed: u32) {
   var rng = random.new(seed), batch = List<List<u8>>()
@@ -177,6 +182,12 @@ test "any batch gets the answer of the record that has the most packets" (seed: 
 
   rng.shuffle(edit batch)
   limit = if rng.chance(0.5) { 8 } else { 16 }
+
+  // A refusal's message names a cause just when the batch has it.
+  message = message_for(batch, limit) else ""
+  expect message.contains("no undamaged packet") == (most == 0)
+  expect message.contains("tie for the most") == (most > 0 and leaders.size > 1)
+
   [alone] = leaders else {
     expect_refused(batch, if most == 0 { :no_packets } else { :mixed_records }, limit)
     return
