@@ -1,10 +1,7 @@
 # Notes
 
 ## Open questions
-- What if two records tie for the most packets? The ticket doesn't say. The batch is still refused as
-  mixed, since neither has the most, and nothing in it says which one the receiver wanted.
-- Is a forgery of a packet that also arrived a second packet? Here it isn't, so copies of one stray
-  can't outvote a record, even if they differ. They only matter if their record is chosen.
+None.
 
 ## Rules that must always hold
 Where a batch has several records, these are about the chosen one, and rule 2 covers the choice too.
@@ -32,7 +29,10 @@ Where a batch has several records, these are about the chosen one, and rule 2 co
 - The sender chooses how many packets there are, and the least number of them that are spare. All
   the padding is used to solve for losses, including any that rounding up adds.
 - From a batch with several records, the one with the most packets is chosen. Each packet number
-  counts once, and a damaged packet doesn't count. Being complete, or within the limit, is no help.
+  counts once, even if its copies differ, and a damaged packet doesn't count. Being complete, or
+  within the limit, is no help.
+- A tie for the most is refused as mixed, with the message "two or more records tie for the most
+  packets".
 - Thousands of strays don't make decoding slow, whatever sizes their records have.
 - The default id is always 0.
 - "Across the whole record" means every stretch of time. A few closely related losses put all of

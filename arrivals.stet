@@ -20,7 +20,7 @@ DecodeError is Shown {
   fn text(self) -> Text {
     match self {
       :no_packets => "no undamaged packet arrived"
-      :mixed_records => "the packets are from more than one record"
+      :mixed_records => "two or more records tie for the most packets"
       :inconsistent => "the packets have the right checksums, but no record would produce them"
       :too_large => "the record has more values with its padding than max_padded_size allows"
     }
