@@ -41,6 +41,14 @@ pub proof fn labels_are_right(samples: [i32], options: Options, packets: [List<u
   packet_is_parsed(packets, samples, header, number)
 }
 
+// A label leaves out nothing that decoding tells packets apart by, and adds nothing.
+pub proof fn labels_tell_records_apart(a: [u8], b: [u8], header_a: Header, header_b: Header) {
+  require is_from(a, header_a), is_from(b, header_b)
+
+  claim swell.inspect(a) succeeds and swell.inspect(b) succeeds
+  claim (swell.inspect(a) == swell.inspect(b)) == (header_a == header_b and a[1] == b[1])
+}
+
 // Whichever of a record's packets arrive, in any order, with duplicates and among damaged ones…
 pub proof fn losses_are_handled(
   samples: [i32],
