@@ -24,6 +24,8 @@ Where a batch has several records, these are about the chosen one, and rule 2 co
     what the chosen record's packets would give alone, even if that's a failure.
 11. Looking for strays never changes or slows the answer for a batch from a single record.
 12. Packets in version 1 of the format still give the answers that they gave.
+13. Two packets' keys are equal exactly when decoding takes them for the same record. So sorting by
+    key never splits a record, and a sorted group is never refused as mixed.
 
 ## Other rules
 - The sender chooses how many packets there are, and the least number of them that are spare. All

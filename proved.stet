@@ -31,6 +31,7 @@ pub proof fn labels_are_right(samples: [i32], options: Options, packets: [List<u
 
   claim swell.inspect(packets[number]) succeeds
   claim swell.inspect(packets[number]) == swell.PacketInfo {
+    key: swell.inspect(packets[0]).key,  // So sorting by key never splits a record.
     record_id: options.record_id,
     number,
     packet_count: options.packets,
@@ -38,6 +39,7 @@ pub proof fn labels_are_right(samples: [i32], options: Options, packets: [List<u
   }
 
   header = summary.header_for(samples, layout_of(samples.size, options), options.record_id)
+  packet_is_parsed(packets, samples, header, 0)
   packet_is_parsed(packets, samples, header, number)
 }
 
@@ -47,6 +49,17 @@ pub proof fn labels_tell_records_apart(a: [u8], b: [u8], header_a: Header, heade
 
   claim swell.inspect(a) succeeds and swell.inspect(b) succeeds
   claim (swell.inspect(a) == swell.inspect(b)) == (header_a == header_b and a[1] == b[1])
+  claim (swell.inspect(a).key == swell.inspect(b).key) == (header_a == header_b)
+}
+
+// Whatever bytes they are, packets that were sorted by key are never refused as mixed.
+pub proof fn a_sorted_group_is_never_mixed(group: [List<u8>], key: swell.RecordKey, limit: Size) {
+  require every bytes in group {
+    if swell.inspect(bytes) returns label { label.key == key }
+  }
+
+  claim not (swell.decode(group, limit) fails :mixed_records)
+  claim not (swell.decode_smooth(group, limit) fails :mixed_records)
 }
 
 // Whichever of a record's packets arrive, in any order, with duplicates and among damaged ones…

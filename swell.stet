@@ -110,7 +110,24 @@ pub fn encode(samples: [i32], options: Options = Options {}) -> List<List<u8>> f
 pub type Damage = packet.Damage
 pub type DecodeError = arrivals.DecodeError
 
-pub data PacketInfo { record_id: u32, number: Int, packet_count: Int, sample_count: Int }
+// Two packets have equal keys exactly when decoding takes them for the same record, even if records
+// share an id. It can be the key of a Map.
+pub type RecordKey { header: packet.Header }
+
+RecordKey is Equal
+
+// Without this, a label couldn't be printed.
+RecordKey is Shown {
+  fn text(self) -> Text { "{@header}" }
+}
+
+pub data PacketInfo {
+  key: RecordKey,
+  record_id: u32,
+  number: Int,
+  packet_count: Int,
+  sample_count: Int,
+}
 
 // Reads a packet's label, so that a receiver can sort packets by record and knows how many to
 // expect. It fails for exactly the packets that `decode` counts as lost.
@@ -121,6 +138,7 @@ pub fn inspect(bytes: [u8]) -> PacketInfo fails Damage {
   parsed = packet.parse(bytes)
   shape = parsed.header.layout
   PacketInfo {
+    key: RecordKey { header: parsed.header },
     record_id: parsed.header.record_id,
     number: parsed.number,
     packet_count: shape.packet_count,

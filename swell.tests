@@ -110,7 +110,8 @@ test "the most extreme samples come back exactly" {
 
 test "a packet says where it belongs" {
   packets = encode(noise(100, 12, 1), Options { packets: 8, record_id: 41 })
-  expected = PacketInfo { record_id: 41, number: 5, packet_count: 8, sample_count: 100 }
+  key = inspect(packets[0]).key
+  expected = PacketInfo { key, record_id: 41, number: 5, packet_count: 8, sample_count: 100 }
   expect inspect(packets[5]) == expected
   expect inspect(packets[5][1..]) fails :bad_checksum
 }

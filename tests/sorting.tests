@@ -1,11 +1,63 @@
 // Sorting a batch by its packets' labels, as a user of the package does.
 
-import swell
+import random
+import swell { Options, RecordKey }
 import ../model { sea_from }
+import ./strays { damaged, similar_records }
 
 fn record_a() -> List<i32> { sea_from(0, 3000) }
 fn record_b() -> List<i32> { sea_from(3000, 3000) }
 
 test "labels tell two records apart, even if they have the same id and length" {
   expect swell.inspect(swell.encode(record_a())[0]) != swell.inspect(swell.encode(record_b())[0])
+}
+
+// This is README.md's way.
+fn sorted_by_key(batch: [List<u8>]) -> List<List<List<u8>>> {
+  var records = Map<RecordKey, List<List<u8>>>()
+  for bytes in batch {
+    label = swell.inspect(bytes) catch _ { continue }
+    records.get_or_insert(label.key, []).push(bytes)
+  }
+
+  records.values()
+}
+
+test "two whole records tie, and both come back once they're sorted" {
+  var rng = random.new(1), batch = swell.encode(record_a()) + swell.encode(record_b())
+  rng.shuffle(edit batch)
+  expect swell.decode(batch) fails :mixed_records
+
+  groups = sorted_by_key(batch)
+  expect groups.map(group => group.size) == [64, 64]
+  decoded = groups.map(group => swell.decode(group))
+  expect decoded.has(:exact(record_a())) and decoded.has(:exact(record_b()))
+}
+
+test "sorting saves the records that another outnumbers" {
+  part_of_b = swell.encode(record_b(), Options { packets: 256 })[..65]
+  batch = swell.encode(record_a()) + swell.encode([]) + part_of_b
+  :estimate(b) = swell.decode(batch) else panic("too much was lost for an exact record")
+  expect b.packets_lost == 191 and swell.decode(part_of_b) == :estimate(b)
+  expect sorted_by_key(batch).map(group => swell.decode(group))
+    == [:exact(record_a()), :exact([]), :estimate(b)]
+}
+
+// The test knows which record each packet came from, so it never compares headers.
+test "sorting any batch gives each record's packets, and nothing else" (seed: u32) {
+  var rng = random.new(seed), batch = List<List<u8>>(), expected = List<List<List<u8>>>()
+  for packets in similar_records() {
+    var heard = List<List<u8>>()
+    for _ in 0..rng.below(12) { heard.push(packets[rng.below(packets.size)]) }
+    batch.extend(heard + [damaged(packets[0])])
+    if not heard.is_empty() { expected.push(heard.sorted()) }
+  }
+
+  rng.shuffle(edit batch)
+  expect sorted_by_key(batch).map(group => group.sorted()).sorted() == expected.sorted()
+}
+
+test "a label can be printed" {
+  label = swell.inspect(swell.encode(record_a())[5])
+  expect "{label}".ends_with("record_id: 0, number: 5, packet_count: 64, sample_count: 3000 }")
 }

@@ -10,7 +10,7 @@ fn record_a() -> List<i32> { sea_from(0, 3000) }
 fn record_b() -> List<i32> { sea_from(3000, 3000) }
 fn record_c() -> List<i32> { sea_from(0, 6000) }
 
-fn damaged(bytes: [u8]) -> List<u8> { bytes[..bytes.size - 1] + [~bytes[bytes.size - 1]] }
+pub fn damaged(bytes: [u8]) -> List<u8> { bytes[..bytes.size - 1] + [~bytes[bytes.size - 1]] }
 
 // Changes the first coefficient, and mends the checksum.
 fn forged(bytes: [u8], change: u8 = 1) -> List<u8> {
@@ -141,7 +141,7 @@ test "the same samples in two versions of the format are two records" {
 }
 
 // Each of these differs from the first in just one thing that its sender chose.
-fn similar_records() -> List<List<List<u8>>> {
+pub fn similar_records() -> List<List<List<u8>>> {
   [
     swell.encode([10, 20, 30, 40, 50], Options { packets: 8 }),
     swell.encode([50, 40, 30, 20, 10], Options { packets: 8 }),
