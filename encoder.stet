@@ -125,6 +125,7 @@ inline fn scramble(
   layout = header.layout
   spec centered = sent.centered_run(samples, header, data_row, block)
   for i in 0..run.size {
+    // The earlier places have their centered samples, and padding keeps its zero.
     invariant every k in 0..run.size {
       run[k] == if k < i { centered[k] } else { 0 }
     }

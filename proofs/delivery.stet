@@ -59,6 +59,7 @@ proof fn parsed_as_sent(
       and packet.parse(bytes).number == number
       and packet.parse(bytes).body == packet.body_of(bytes)
   } by {
+    // Taking one packet at a time keeps the search short.
     packet_is_parsed(packets, samples, header, number)
   }
 }

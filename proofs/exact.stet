@@ -332,7 +332,6 @@ proof fn samples_are_restored(
   prove every position in 0..record.size { samples[position] == record[position] } by {
     places.sample_has_a_place(header, position)
     (data_row, column) = places.place_of(header, position)
-    places.place_has_a_sample(header, data_row, column)
     row_is_restored(before, record, header, data_row)
     sample_is_restored(rows, record, header, data_row, column)
   }

@@ -39,7 +39,6 @@ pub proof fn places_differ(header: Header, row_a: Int, column_a: Int, row_b: Int
 
   columns_are_in_order(header, column_a, column_a + 1)
   columns_are_in_order(header, column_b, column_b + 1)
-  prove column_start(header, column_a) + row_a == column_start(header, column_b) + row_b
   if column_a < column_b { columns_are_in_order(header, column_a + 1, column_b) }
   if column_b < column_a { columns_are_in_order(header, column_b + 1, column_a) }
 }
