@@ -23,7 +23,8 @@ Where a batch has several records, these are about the chosen one, and rule 2 co
 10. Nothing from another record ever gets into my samples, or into what I'm told about them. I get
     what the chosen record's packets would give alone, even if that's a failure.
 11. Looking for strays never changes or slows the answer for a batch from a single record.
-12. Packets in version 1 of the format still give the answers that they gave.
+12. Packets in version 1 of the format still give the answers that they gave, apart from the rules
+    below for a tie's message and for the likely error from very few equations.
 13. Two packets' keys are equal exactly when decoding takes them for the same record. So sorting by
     key never splits a record, and a sorted group is never refused as mixed.
 

@@ -155,7 +155,8 @@ pub type Decoded = exact(List<i32>) | estimate(Estimate)
 // damaged packet counts as lost.
 //
 // If the packets are from several records, it decodes the one that has the most, as if the others
-// weren't there. That may not be the record that you wanted. A tie fails with :mixed_records.
+// weren't there. That may not be the record that you wanted. A tie fails with :mixed_records. To
+// decode them all, first sort them by the keys that `inspect` gives.
 //
 // One small packet can describe a record that takes seconds or 200 MB to decode, even one with no
 // samples. So if others can send you packets, pass the `padded_size` from the plan for the longest

@@ -1,4 +1,4 @@
-// Smooth estimates, as a user of the package sees them. Those with exact figures are from
+// Smooth estimates, as a user of the package sees them. Most of the exact figures are from
 // version 1's packets, whose answers mustn't change.
 
 import swell { Estimate, Options, SmoothEstimate }
@@ -43,6 +43,12 @@ test "a sea that lost 24 packets is off by 3, and not by 182" {
   expect_good_guess(found, sea())
   expect swell.decode_smooth(arrived.reversed().flat_map(bytes => [bytes, bytes]))
     == :estimate(found)
+}
+
+test "the same loss in version 2 has README.md's figures" {
+  (_, found) = estimates_from(swell.encode(sea())[24..])
+  expect_settled(found, "192.0", "383.6")
+  expect error_of(found, sea()).to_fixed(1) == "3.0" and found.likely_error.to_fixed(1) == "3.2"
 }
 
 test "a sea that lost 48 packets is off by 45" {
