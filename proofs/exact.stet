@@ -293,6 +293,10 @@ proof fn sample_is_restored(
 
   width = layout.block_size()
   block = column / width
+
+  // Saying early which block the column is in keeps the search short.
+  places.place_has_a_sample(header, data_row, column)
+  prove 0 <= block < layout.block_count() and block * width + column % width == column
   sent.scrambled_row_is(record, header, data_row)
   row_of_scaled(scrambled, layout.padded_size(), width, layout.block_count(), block)
   centered = sent.centered_run(record, header, data_row, block)
@@ -302,7 +306,6 @@ proof fn sample_is_restored(
   flipping_undoes_itself(centered, signs, layout.padded_size())
   prove flipped(layout.run_of(rows, data_row, block), signs)
     == scaled(centered, layout.padded_size())
-  places.place_has_a_sample(header, data_row, column)
   sample = record[position_of(header, data_row, column)]
   prove centered[column % width] == sample - header.mean
   scale_divides_exactly(sample, header.mean, scale_bits(header))
