@@ -3,7 +3,9 @@ import ./arrivals
 import ./encoder
 import ./equations { Equations }
 import ./layout { Layout }
-import ./model { Model, Shape, noise }
+import ./model { Model, Shape }
+import ./tests/helpers/deliveries { pick, shuffled_numbers }
+import ./tests/helpers/records { noise }
 
 // The layouts include rows of several blocks, columns of several bands, and rows that are longer
 // than they need to be.
@@ -19,10 +21,8 @@ test "a change loses just its part along the equations that arrived" (seed: u32)
   packets = encoder.encode(samples, layout, seed, u8(version))
 
   // Fewer packets arrive than there are data rows, or just as many, which may not be enough.
-  var numbers = List.filled_by(packet_count, i => i)
-  rng.shuffle(edit numbers)
-  numbers.truncate(1 + rng.below(layout.data_row_count()))
-  received = numbers.map(i => packets[i])
+  numbers = shuffled_numbers(packet_count, edit rng)[..1 + rng.below(layout.data_row_count())]
+  received = pick(packets, numbers)
   arrived = arrivals.collect(arrivals.undamaged(received))
   known = Equations(arrived.lost_rows(), layout)
   if known.is_determined() { return }

@@ -3,7 +3,6 @@
 
 import crc
 import math
-import random
 import splitmix
 
 // The table that a record is padded to.
@@ -181,11 +180,6 @@ pub fn guessed_error(estimate: [F64], equations: Int) -> F64 {
   (missing / F64(differences.size)).sqrt() * norm(differences) / (6.0 * (1.0 - missing).powi(2))
 }
 
-// Whether a sample is within a margin of an ideal one, once that's limited to 32 bits.
-pub fn is_within(sample: i32, ideal: F64, margin: F64) -> Bool {
-  (F64(sample) - ideal.clamp(-2_147_483_648.0, 2_147_483_647.0)).abs() <= margin
-}
-
 // An orthonormal basis for all that's at right angles to this one.
 fn complement(basis: [List<F64>], size: Size) -> List<List<F64>> {
   var all = copy basis
@@ -221,26 +215,4 @@ pub fn norm(vector: [F64]) -> F64 { math.dot(vector, vector).sqrt() }
 fn unit(vector: [F64]) -> List<F64> {
   length = norm(vector)
   vector.map(item => item / length)
-}
-
-pub fn rms_difference(samples: [i32], others: [F64]) -> F64 {
-  differences = List.filled_by(samples.size, i => F64(samples[i]) - others[i])
-  (math.dot(differences, differences) / F64(samples.size)).sqrt()
-}
-
-// Samples of up to this many bits.
-pub fn noise(size: Size, bits: Int, seed: Int) -> List<i32> {
-  var rng = random.new(seed)
-  List.filled_by(size, _ => i32(rng.below(1 << bits) - (1 << (bits - 1))))
-}
-
-// A stretch of a sea that has three waves.
-pub fn sea_from(start: Int, size: Size) -> List<i32> {
-  List.filled_by(size, i => {
-    turn = math.tau * F64(start + i)
-    height = 600.0 * (turn / 24.0).sin()
-      + 250.0 * (turn / 15.4 + 1.0).sin()
-      + 80.0 * (turn / 7.3 + 2.0).sin()
-    i32(height.round().to_int() else panic("it's small"))
-  })
 }

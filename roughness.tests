@@ -1,8 +1,9 @@
 import ./arrivals
 import ./equations { Equations }
 import ./estimate { Fit }
-import ./model { Model, Shape, bends, noise, norm, without }
+import ./model { Model, Shape, bends, norm, without }
 import ./swell { Options }
+import ./tests/helpers/records { noise }
 
 // Sends the samples with none spare, and only lets the first few packets arrive.
 fn fit_and_model(samples: [i32], packets: Int, kept: Size) -> (Fit, Model, List<List<F64>>) {

@@ -1,7 +1,10 @@
 import crc
 import random
 import ./blocks
-import ./model { Model, Shape, noise, rms_difference }
+import ./model { Model, Shape }
+import ./tests/helpers/answers { is_within, rms_difference }
+import ./tests/helpers/deliveries { forged, pick, shuffled_numbers }
+import ./tests/helpers/records { noise }
 import ./version_1
 
 fn shape_for(size: Size, options: Options) -> Shape {
@@ -130,28 +133,12 @@ test "records aren't mixed, even if they have the same id, length, mean and ener
   expect decode(first[..2] + second[2..]) fails :mixed_records
 }
 
-// Changes a byte, and mends the checksum.
-fn forged(bytes: [u8], at: Size, change: u8) -> List<u8> {
-  var result_bytes = copy bytes[..bytes.size - 4]
-  result_bytes[at] ^= change
-  packet.seal(edit result_bytes)
-  result_bytes
-}
-
 test "a packet that's wrong despite its checksum never makes an exact record" {
   packets = encode(noise(100, 20, 1), Options { packets: 8 })
   wrong = forged(packets[0], 30, 0x80)
   expect decode([wrong] + packets[1..]) fails :inconsistent
   expect decode([wrong] + packets) fails :inconsistent
   expect decode(packets + [wrong]) fails :inconsistent
-}
-
-fn pick(packets: [List<u8>], numbers: [Int]) -> List<List<u8>> { numbers.map(i => packets[i]) }
-
-fn shuffled_numbers(count: Size, seed: Int) -> List<Int> {
-  var rng = random.new(seed), numbers = List.filled_by(count, i => i)
-  rng.shuffle(edit numbers)
-  numbers
 }
 
 fn expect_as_modeled(samples: [i32], options: Options, numbers: [Int]) {
@@ -169,9 +156,7 @@ fn expect_decoded_as(expected: Model, samples: [i32], packets: [List<u8>], numbe
       expect found.packets_lost == packets.size - numbers.size
 
       ideal = expected.estimate(basis)
-      for i, sample in found.samples {
-        expect (F64(sample) - ideal[i].clamp(-2_147_483_648.0, 2_147_483_647.0)).abs() <= 0.501
-      }
+      for i, sample in found.samples { expect is_within(sample, ideal[i], 0.501) }
 
       signal = rms_difference(samples, List.filled(samples.size, F64(expected.mean)))
       expect (found.rms_signal - signal).abs() <= 1e-12 * signal
@@ -201,7 +186,7 @@ test "other losses are decoded as the model says" (seed: u32) {
   // Half of the losses are near the most that the padding could make up for.
   needed = packets - plan(samples.size, options).spare
   kept = if rng.chance(0.5) { needed + rng.below(3) } else { rng.below(packets) }
-  expect_as_modeled(samples, options, shuffled_numbers(packets, seed).first_items(max(kept, 1)))
+  expect_as_modeled(samples, options, shuffled_numbers(packets, edit rng).first_items(max(kept, 1)))
 }
 
 // The format allows rows that are longer than they need to be, though `encode` never makes them.
@@ -216,7 +201,7 @@ test "layouts with far more room than samples are decoded as the model says" (se
     Model(samples, Shape { sample_count, packet_count, row_size }, seed, version),
     samples,
     encoder.encode(samples, Layout { sample_count, packet_count, row_size }, seed, u8(version)),
-    shuffled_numbers(packet_count, seed)[rng.below(packet_count)..],
+    shuffled_numbers(packet_count, edit rng)[rng.below(packet_count)..],
   )
 }
 
@@ -252,7 +237,8 @@ test "most bursts of eight losses are solved by 16 spare packets" {
 test "a hundred losses are solved, in a record of several blocks" {
   samples = noise(16_300, 32, 1)
   packets = encode(samples, Options { packets: 256, spare: 128 })
-  expect decode(pick(packets, shuffled_numbers(256, 1)[100..])) == :exact(samples)
+  var rng = random.new(1)
+  expect decode(pick(packets, shuffled_numbers(256, edit rng)[100..])) == :exact(samples)
 }
 
 test "a damaged packet counts as lost" {
@@ -265,10 +251,11 @@ test "a damaged packet counts as lost" {
 test "estimates of several blocks are as the model says" {
   for (size, packets) in [(300, 4), (257, 4), (200, 2)] {
     for kept in 1..packets {
+      var rng = random.new(size)
       expect_as_modeled(
         noise(size, 16, kept),
         Options { packets, spare: 0 },
-        shuffled_numbers(packets, size)[..kept],
+        shuffled_numbers(packets, edit rng)[..kept],
       )
     }
   }
@@ -277,10 +264,11 @@ test "estimates of several blocks are as the model says" {
 // With about as many losses as equations, and many of each, rounding errors are at their worst.
 test "estimates from 256 packets are as the model says" {
   kept = each(1, 60, 125, 126, 127, 128)
+  var rng = random.new(kept)
   expect_as_modeled(
     noise(128, 32, kept),
     Options { packets: 256 },
-    shuffled_numbers(256, kept)[..kept],
+    shuffled_numbers(256, edit rng)[..kept],
   )
 }
 
@@ -291,12 +279,13 @@ test "the error is as reported when the lost rows are closely related" (seed: u3
   samples = noise(2 * (256 - (options.spare else 0)) - rng.below(2), 24, seed)
   rows = shape_for(samples.size, options).sending_order()
   center = rng.below(256)
-  numbers = shuffled_numbers(256, seed).sorted_by(number => (rows[number] ^ center).count_ones())
+  numbers =
+    shuffled_numbers(256, edit rng).sorted_by(number => (rows[number] ^ center).count_ones())
   lost = ((options.spare else 0) + rng.below(9) - 4).clamp(0, 255)
   match decode(pick(encode(samples, options), numbers[lost..])) {
     :exact(found) => expect found == samples
     :estimate(found) => {
-      error = rms_difference(samples, found.samples.map(sample => F64(sample)))
+      error = rms_difference(samples, found.samples)
       expect (found.rms_error - error).abs() <= 0.5 + 1e-6 * found.rms_signal
     }
   }
@@ -306,7 +295,7 @@ test "order and duplicates change nothing" (seed: u32) {
   var rng = random.new(seed)
   samples = noise(rng.below(300), 16, seed)
   var arrived =
-    pick(encode(samples, Options { packets: 16 }), shuffled_numbers(16, seed)[rng.below(16)..])
+    pick(encode(samples, Options { packets: 16 }), shuffled_numbers(16, edit rng)[rng.below(16)..])
   expected = decode(arrived)
 
   for _ in 0..rng.below(40) { arrived.push(arrived[rng.below(arrived.size)]) }

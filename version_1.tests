@@ -4,8 +4,9 @@
 import crc
 import ./encoder
 import ./layout
-import ./model { noise, sea_from }
 import ./swell { Options }
+import ./tests/helpers/answers { both_estimates }
+import ./tests/helpers/records { noisy_sea }
 
 pub fn encode(samples: [i32], options: Options = Options {}) -> List<List<u8>> {
   packet_count = layout.PacketCount(options.packets)
@@ -21,15 +22,12 @@ fn checksum_of(samples: [i32]) -> u32 {
 // The checksums of the packets and of both estimates, and then the plain error, the likely error
 // and the ceiling.
 fn outcome(size: Size, packets: Int, spare: Int, lost: Size) -> Text {
-  static = noise(size, 6, size)
-  heights = sea_from(0, size)
-  samples = List.filled_by(size, i => heights[i] + static[i])
+  samples = noisy_sea(size, size)
   sent = encode(samples, Options { packets, spare, record_id: 5 })
   expect swell.decode(sent[swell.plan(size, Options { packets, spare }).guaranteed_losses..])
     == :exact(samples)
 
-  :estimate(plain) = swell.decode(sent[lost..]) else panic("too much was lost for an exact record")
-  :estimate(smooth) = swell.decode_smooth(sent[lost..]) else panic("smoothing changed the label")
+  (plain, smooth) = both_estimates(sent[lost..])
   errors = [plain.rms_error, smooth.likely_error, smooth.error_ceiling]
   "{crc.crc32(0, sent.flat_map(bytes => bytes))} {checksum_of(plain.samples)} "
     + "{checksum_of(smooth.samples)} {errors.map(error => error.to_fixed(1)).join(" ")}"

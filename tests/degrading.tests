@@ -3,6 +3,7 @@
 import math
 import random
 import swell { Estimate }
+import ./helpers/answers { plain_estimate, rms_difference }
 
 const size = 3000
 
@@ -12,16 +13,6 @@ fn waves(level: Int) -> List<i32> {
     height = 900.0 * (math.tau * F64(i) / 24.0).sin() + 250.0 * (math.tau * F64(i) / 7.3).sin()
     i32(level + (height.round().to_int() else panic("it's small")))
   })
-}
-
-fn estimate_from(packets: [List<u8>]) -> Estimate {
-  :estimate(found) = swell.decode(packets) else panic("too much was lost for an exact record")
-  found
-}
-
-fn rms_error(sent: [i32], received: [i32]) -> F64 {
-  squares = List.filled_by(sent.size, i => (F64(sent[i]) - F64(received[i])).powi(2))
-  (math.sum(squares) / F64(sent.size)).sqrt()
 }
 
 test "each extra loss adds a little error, and the error is as reported" (seed: u32) {
@@ -34,7 +25,7 @@ test "each extra loss adds a little error, and the error is as reported" (seed: 
     match swell.decode(packets[lost..]) {
       :exact(found) => expect found == samples and previous == 0.0
       :estimate(found) => {
-        expect (found.rms_error - rms_error(samples, found.samples)).abs() <= 0.5
+        expect (found.rms_error - rms_difference(samples, found.samples)).abs() <= 0.5
 
         // The samples fill 47 packets, so one loss should cost about a 47th of the energy at most.
         share = (found.rms_error / found.rms_signal).powi(2)
@@ -52,9 +43,9 @@ test "a burst of losses leaves the same noise in every minute of the record" {
   packets = swell.encode(samples)
   for lost in [18, 24, 40] {
     for start in 0..=64 - lost by 3 {
-      found = estimate_from(packets[..start] + packets[start + lost..])
+      found = plain_estimate(packets[..start] + packets[start + lost..])
       for at in 0..size by 120 {
-        local = rms_error(samples[at..at + 120], found.samples[at..at + 120])
+        local = rms_difference(samples[at..at + 120], found.samples[at..at + 120])
         expect 0.25 * found.rms_error < local < 2.0 * found.rms_error
       }
     }
@@ -65,7 +56,7 @@ test "one freak wave leaves faint noise everywhere, and no false waves" {
   var samples = List.filled(size, i32(0))
   peak = each(0, 1234, size - 1)
   samples[peak] = 100_000
-  found = estimate_from(swell.encode(samples)[24..])
+  found = plain_estimate(swell.encode(samples)[24..])
   expect found.samples[peak] > 60_000
 
   // This loss passes at most about a fifth of one row to another, times the mean of 64 random
@@ -78,14 +69,14 @@ test "one freak wave leaves faint noise everywhere, and no false waves" {
 }
 
 test "a steady level adds no noise" {
-  at_zero = estimate_from(swell.encode(waves(0))[32..])
-  at_depth = estimate_from(swell.encode(waves(2_000_000_000))[32..])
+  at_zero = plain_estimate(swell.encode(waves(0))[32..])
+  at_depth = plain_estimate(swell.encode(waves(2_000_000_000))[32..])
   expect at_depth.rms_signal == at_zero.rms_signal
   expect at_depth.rms_error < 1.2 * at_zero.rms_error
 }
 
 test "a flat record is still called an estimate, if the equations don't determine it" {
   samples = List.filled(size, i32(-7))
-  found = estimate_from(swell.encode(samples)[63..])
+  found = plain_estimate(swell.encode(samples)[63..])
   expect found == Estimate { samples, rms_error: 0.0, rms_signal: 0.0, packets_lost: 63 }
 }

@@ -2,7 +2,10 @@
 
 import random
 import swell { Options }
-import ../model { Model, Shape, is_within, noise, rms_difference }
+import ../model { Model, Shape }
+import ./helpers/answers { both_estimates, is_within, rms_difference }
+import ./helpers/deliveries { pick, shuffled_numbers }
+import ./helpers/records { noise }
 
 // A longer search found these. Each has a bit for each of 256 packets, which is set if it's lost.
 const hard_losses: List<(Int, List<u64>)> = [
@@ -20,12 +23,11 @@ test "one loss too many gives an estimate, whose error is as reported" {
     if (lost[number / 64] >> (number % 64)) & 1 == 0 { arrived.push(bytes) }
   }
 
-  :estimate(found) = swell.decode(arrived) else panic("more were lost than are spare")
-  error = rms_difference(samples, found.samples.map(sample => F64(sample)))
+  (found, smooth) = both_estimates(arrived)
+  error = rms_difference(samples, found.samples)
   expect (found.rms_error - error).abs() <= 0.5 + 1e-6 * found.rms_signal
 
-  :estimate(smooth) = swell.decode_smooth(arrived) else panic("smoothing changed the label")
-  smooth_error = rms_difference(samples, smooth.samples.map(sample => F64(sample)))
+  smooth_error = rms_difference(samples, smooth.samples)
   expect smooth.is_settled and smooth_error <= smooth.error_ceiling + 0.5 + 1e-6 * found.rms_signal
 }
 
@@ -77,20 +79,15 @@ fn expect_least_squares(shape: Shape, lost_rows: [Int], seed: u32) {
   packets = swell.encode(samples, Options { packets: 256, spare: 0, record_id: seed })
   order = shape.sending_order()
   numbers = List.filled_by(256, i => i).filter(i => not lost_rows.has(order[i]))
-  :estimate(found) =
-    swell.decode(numbers.map(i => packets[i])) else panic("more were lost than are spare")
+  (found, smooth) = both_estimates(pick(packets, numbers))
 
   model = Model(samples, shape, seed)
   basis = model.basis(numbers, tolerance: 0.0)
   ideal = model.estimate(basis)
   margin = 0.5 + 1e-6 * found.rms_signal
   expect (found.rms_error - rms_difference(samples, ideal)).abs() <= margin
-  for i, sample in found.samples {
-    expect (F64(sample) - ideal[i].clamp(-2_147_483_648.0, 2_147_483_647.0)).abs() <= margin
-  }
+  for i, sample in found.samples { expect is_within(sample, ideal[i], margin) }
 
-  :estimate(smooth) =
-    swell.decode_smooth(numbers.map(i => packets[i])) else panic("smoothing changed the label")
   (smooth_ideal, _) = model.smooth_estimate(basis)
   expect smooth.is_settled
   for i, sample in smooth.samples { expect is_within(sample, smooth_ideal[i], margin) }
@@ -99,8 +96,8 @@ fn expect_least_squares(shape: Shape, lost_rows: [Int], seed: u32) {
 // There are two sets of equations that an estimate solves: the padding's, and those with the last
 // row's padding too.
 test "an estimate is the least-squares one when its equations only just fix it" (seed: u32) {
-  var rng = random.new(seed), rows = List.filled_by(256, row => row)
-  rng.shuffle(edit rows)
+  var rng = random.new(seed)
+  rows = shuffled_numbers(256, edit rng)
   shape = shape_with(80 + rng.below(48))
   data_rows = shape.data_rows()
   padding = rows.filter(row => not data_rows.has(row))

@@ -2,7 +2,10 @@
 
 import random
 import swell { Options }
-import ../model { Model, Shape, are_too_few, guessed_error, is_within, noise, rms_difference }
+import ../model { Model, Shape, are_too_few, guessed_error }
+import ./helpers/answers { is_within, rms_difference }
+import ./helpers/deliveries { pick, shuffled_numbers }
+import ./helpers/records { noise }
 
 type Kind = noise | wave | ramp | extremes
 
@@ -28,7 +31,7 @@ fn expect_as_modeled(samples: [i32], options: Options, numbers: [Int]) -> Bool {
   shape = Shape.shortest(samples.size, options.packets, options.spare else (options.packets / 4))
   model = Model(samples, shape, options.record_id)
   basis = model.basis(numbers)
-  decoded = swell.decode_smooth(numbers.map(i => packets[i]))
+  decoded = swell.decode_smooth(pick(packets, numbers))
   :estimate(found) = decoded else {
     expect basis.size == samples.size and decoded == :exact(copy samples)
     return true
@@ -36,7 +39,7 @@ fn expect_as_modeled(samples: [i32], options: Options, numbers: [Int]) -> Bool {
 
   expect basis.size < samples.size and found.samples.size == samples.size
   margin = 0.501 + 1e-6 * found.rms_signal
-  error = rms_difference(samples, found.samples.map(sample => F64(sample)))
+  error = rms_difference(samples, found.samples)
   expect error - margin <= found.error_ceiling <= 2.0 * found.plain_error
   expect 0.0 <= found.likely_error <= found.error_ceiling
   is_guess = not are_too_few(basis.size, samples.size)
@@ -55,13 +58,6 @@ fn expect_as_modeled(samples: [i32], options: Options, numbers: [Int]) -> Bool {
   true
 }
 
-fn some_numbers(count: Size, of: Size, edit rng: random.Rng) -> List<Int> {
-  var numbers = List.filled_by(of, i => i)
-  rng.shuffle(edit numbers)
-  numbers.truncate(count)
-  numbers
-}
-
 // Records this short often leave ties.
 test "every loss from eight packets is smoothed as the model says" {
   size = each(0, 1, 2, 3, 4, 5, 6, 7, 8, 9, 13, 18)
@@ -76,7 +72,8 @@ test "other losses are smoothed as the model says" (kind: Kind, seed: u32) {
   var rng = random.new(seed)
   packets = 2 << rng.below(6)
   options = Options { packets, spare: rng.below(packets / 2), record_id: seed }
-  numbers = some_numbers(1 + rng.below(packets - 1), packets, edit rng)
+  kept = 1 + rng.below(packets - 1)
+  numbers = shuffled_numbers(packets, edit rng)[..kept]
   expect expect_as_modeled(kind.samples(rng.below(80), seed), options, numbers)
 }
 
@@ -88,7 +85,8 @@ test "an estimate from very few equations is right if it's said to be settled" (
   var rng = random.new(seed)
   packets = 32 << rng.below(4)
   samples = kind.samples(20 + rng.below(min(packets, 160)), seed)
-  numbers = some_numbers(1 + rng.below(4), packets, edit rng)
+  kept = 1 + rng.below(4)
+  numbers = shuffled_numbers(packets, edit rng)[..kept]
   is_settled = expect_as_modeled(samples, Options { packets, spare: 0, record_id: seed }, numbers)
 
   // More packets get fewer steps, which may not be enough.
@@ -98,6 +96,6 @@ test "an estimate from very few equations is right if it's said to be settled" (
 test "records of several blocks are smoothed as the model says" {
   (size, packets, kept) = each((300, 4, 1), (257, 4, 2), (200, 2, 1), (200, 256, 60))
   var rng = random.new(size)
-  numbers = some_numbers(kept, packets, edit rng)
+  numbers = shuffled_numbers(packets, edit rng)[..kept]
   expect expect_as_modeled(Kind.wave.samples(size, kept), Options { packets, spare: 0 }, numbers)
 }

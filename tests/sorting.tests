@@ -2,14 +2,12 @@
 
 import random
 import swell { Options, RecordKey }
-import ../model { sea_from }
-import ./strays { damaged, similar_records }
-
-fn record_a() -> List<i32> { sea_from(0, 3000) }
-fn record_b() -> List<i32> { sea_from(3000, 3000) }
+import ./helpers/answers { plain_estimate }
+import ./helpers/deliveries { damaged, similar_records }
+import ./helpers/records { later_sea, sea }
 
 test "labels tell two records apart, even if they have the same id and length" {
-  expect swell.inspect(swell.encode(record_a())[0]) != swell.inspect(swell.encode(record_b())[0])
+  expect swell.inspect(swell.encode(sea())[0]) != swell.inspect(swell.encode(later_sea())[0])
 }
 
 // This is README.md's way.
@@ -24,23 +22,23 @@ fn sorted_by_key(batch: [List<u8>]) -> List<List<List<u8>>> {
 }
 
 test "two whole records tie, and both come back once they're sorted" {
-  var rng = random.new(1), batch = swell.encode(record_a()) + swell.encode(record_b())
+  var rng = random.new(1), batch = swell.encode(sea()) + swell.encode(later_sea())
   rng.shuffle(edit batch)
   expect swell.decode(batch) fails :mixed_records
 
   groups = sorted_by_key(batch)
   expect groups.map(group => group.size) == [64, 64]
   decoded = groups.map(group => swell.decode(group))
-  expect decoded.has(:exact(record_a())) and decoded.has(:exact(record_b()))
+  expect decoded.has(:exact(sea())) and decoded.has(:exact(later_sea()))
 }
 
 test "sorting saves the records that another outnumbers" {
-  part_of_b = swell.encode(record_b(), Options { packets: 256 })[..65]
-  batch = swell.encode(record_a()) + swell.encode([]) + part_of_b
-  :estimate(b) = swell.decode(batch) else panic("too much was lost for an exact record")
+  part_of_b = swell.encode(later_sea(), Options { packets: 256 })[..65]
+  batch = swell.encode(sea()) + swell.encode([]) + part_of_b
+  b = plain_estimate(batch)
   expect b.packets_lost == 191 and swell.decode(part_of_b) == :estimate(b)
   expect sorted_by_key(batch).map(group => swell.decode(group))
-    == [:exact(record_a()), :exact([]), :estimate(b)]
+    == [:exact(sea()), :exact([]), :estimate(b)]
 }
 
 // The test knows which record each packet came from, so it never compares headers.
@@ -58,6 +56,6 @@ test "sorting any batch gives each record's packets, and nothing else" (seed: u3
 }
 
 test "a label can be printed" {
-  label = swell.inspect(swell.encode(record_a())[5])
+  label = swell.inspect(swell.encode(sea())[5])
   expect "{label}".ends_with("record_id: 0, number: 5, packet_count: 64, sample_count: 3000 }")
 }

@@ -3,15 +3,17 @@
 import math
 import random
 import swell { Options }
-import ../model { Shape, sea_from }
+import ../model { Shape }
+import ./helpers/answers { plain_estimate }
+import ./helpers/deliveries { pick, shuffled_numbers }
+import ./helpers/records { sea_from }
 
 // Sends the samples under each of the ids 0 to 99, and returns each estimate's squared errors.
 fn squared_errors(samples: [i32], options: Options, lost: [Int]) -> List<List<F64>> {
   kept = List.filled_by(options.packets, number => number).filter(number => not lost.has(number))
   List.filled_by(100, id => {
     packets = swell.encode(samples, Options { ..options, record_id: u32(id) })
-    :estimate(found) = swell.decode(kept.map(number => packets[number]))
-      else panic("the id doesn't decide which losses are solved")
+    found = plain_estimate(pick(packets, kept))
     List.filled_by(samples.size, i => (F64(samples[i]) - F64(found.samples[i])).powi(2))
   })
 }
@@ -55,8 +57,7 @@ fn any_length(options: Options, edit rng: random.Rng) -> Size {
 
 // An order to lose the packets in: at random, as a burst, or with closely related rows first.
 fn any_order(shape: Shape, edit rng: random.Rng) -> List<Int> {
-  var numbers = List.filled_by(shape.packet_count, number => number)
-  rng.shuffle(edit numbers)
+  numbers = shuffled_numbers(shape.packet_count, edit rng)
   rows = shape.sending_order()
   first = numbers[0]
   match rng.below(4) {
@@ -82,7 +83,7 @@ test "no tenth of a sea has over a quarter of the error, whatever the options an
   // The error is least even when a loss is only just too large, so most of them are.
   sent = swell.encode(samples, options)
   var count = 1
-  while swell.decode(order[count..].map(number => sent[number])) is :exact(_) { count += 1 }
+  while swell.decode(pick(sent, order[count..])) is :exact(_) { count += 1 }
   if rng.chance(0.3) { count += rng.below(packets - count) }
 
   // An estimate lacks an equation for each sample of some row, and the last row has the fewest.
