@@ -5,7 +5,6 @@ import ./model { Model, Shape }
 import ./tests/helpers/answers { is_within, rms_difference }
 import ./tests/helpers/deliveries { forged, pick, shuffled_numbers }
 import ./tests/helpers/records { noise }
-import ./version_1
 
 fn shape_for(size: Size, options: Options) -> Shape {
   Shape.shortest(size, options.packets, options.spare else (options.packets / 4))
@@ -359,9 +358,8 @@ test "the guarantee holds for closely related rows" (seed: u32) {
 
 // This notices a change that would stop older packets from being read, even if it's made to the
 // model too.
-test "the format hasn't changed" {
+test "version 2's bytes haven't changed" {
   samples = List.filled_by(20_000, i => i32(i * i % 1009))
-  options = Options { packets: 256, record_id: 7 }
-  expect crc.crc32(0, version_1.encode(samples, options).flat_map(bytes => bytes)) == 1_672_744_918
-  expect crc.crc32(0, encode(samples, options).flat_map(bytes => bytes)) == 3_058_401_492
+  packets = encode(samples, Options { packets: 256, record_id: 7 })
+  expect crc.crc32(0, packets.flat_map(bytes => bytes)) == 3_058_401_492
 }

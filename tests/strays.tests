@@ -3,18 +3,18 @@
 import random
 import swell { Options }
 import ../version_1
-import ./helpers/answers { both_estimates, expect_exact, expect_refused, plain_estimate }
+import ./helpers/answers { both_estimates, expect_exact, expect_refused }
 import ./helpers/deliveries { damaged, forged, similar_records }
 import ./helpers/records { later_sea, longer_sea, one_wave, sea }
 
-fn expect_sea_with_24_lost(batch: [List<u8>]) {
-  alone = version_1.encode(sea())[24..]
-  (plain, found) = both_estimates(batch)
-  expect plain.packets_lost == 24 and plain.rms_error.to_fixed(1) == "182.3"
-  expect swell.decode(alone) == :estimate(plain)
+fn encode_in(version: Int, samples: [i32], options: Options = Options {}) -> List<List<u8>> {
+  if version == 1 { version_1.encode(samples, options) } else { swell.encode(samples, options) }
+}
 
-  expect found.samples[..4] == [285, 416, 504, 544] and found.error_ceiling.to_fixed(1) == "363.8"
-  expect swell.decode_smooth(alone) == :estimate(found)
+// What these packets give alone is recorded in smoothing.tests, and for version 1 in
+// old_packets.tests.
+fn expect_estimates_as_alone(batch: [List<u8>], alone: [List<u8>]) {
+  expect both_estimates(batch) == both_estimates(alone)
 }
 
 test "one stray doesn't cost a whole record" {
@@ -22,21 +22,20 @@ test "one stray doesn't cost a whole record" {
   expect_exact([swell.encode(later_sea())[5]] + swell.encode(sea()), sea())
 }
 
-test "strays don't stand in for lost packets" {
-  expect_sea_with_24_lost(version_1.encode(sea())[24..] + version_1.encode(later_sea())[..10])
+test "strays don't stand in for lost packets, in either version" {
+  version = each(1, 2)
+  own = encode_in(version, sea())[24..]
+  expect_estimates_as_alone(own + encode_in(version, later_sea())[..10], own)
 }
 
 test "the record with the most packets is chosen, and not the first" {
   expect_exact(swell.encode(sea())[..2] + swell.encode(later_sea())[8..], later_sea())
 }
 
-test "a damaged packet counts for no record" {
+test "a damaged packet counts for no record, in either version" {
+  own = encode_in(each(1, 2), one_wave(), Options { packets: 8, spare: 2 })[3..]
   a = swell.encode(sea())
-  wave = version_1.encode(one_wave(), Options { packets: 8, spare: 2 })
-  batch = wave[3..] + a[..3] + a[3..13].map(bytes => damaged(bytes))
-  found = plain_estimate(batch)
-  expect found.samples == [50, 500, 850, 900, 650, 250]
-  expect found.packets_lost == 3 and found.rms_error.to_fixed(1) == "40.8"
+  expect_estimates_as_alone(own + a[..3] + a[3..13].map(bytes => damaged(bytes)), own)
 }
 
 test "only the chosen record has to be within the limit, and no other is tried" {
@@ -54,20 +53,22 @@ test "only the chosen record's packets have to agree, and no other is tried" {
   expect_refused(a + [b[5], forged(a[5])], :inconsistent)
 }
 
-test "20,000 other records change nothing" {
+test "20,000 other records change nothing, in either version" {
   var batch = List<List<u8>>()
   for id in 1..=20_000 {
     batch.push(swell.encode([1, 2, 3], Options { record_id: u32(id) })[0])
   }
 
-  expect_sea_with_24_lost(batch + version_1.encode(sea())[24..])
+  own = encode_in(each(1, 2), sea())[24..]
+  expect_estimates_as_alone(batch + own, own)
 }
 
-test "copies of a stray count once, even if they differ" {
-  a = version_1.encode(sea())
-  stray = version_1.encode(later_sea())[5]
-  expect_sea_with_24_lost(a[24..] + List.filled(100, stray))
-  expect_sea_with_24_lost(a[24..] + List.filled_by(100, i => forged(stray, bits: u8(i))))
+test "copies of a stray count once, even if they differ, in either version" {
+  version = each(1, 2)
+  own = encode_in(version, sea())[24..]
+  stray = encode_in(version, later_sea())[5]
+  expect_estimates_as_alone(own + List.filled(100, stray), own)
+  expect_estimates_as_alone(own + List.filled_by(100, i => forged(stray, bits: u8(i))), own)
 }
 
 test "a tie for the most is refused as mixed, and a tie among strays doesn't matter" {
@@ -106,7 +107,7 @@ test "the same samples in two versions of the format are two records" {
   newer = swell.encode(sea())
   expect older[0][0] == 1 and newer[0][0] == 2
   expect_refused(older + newer, :mixed_records)
-  expect_sea_with_24_lost(newer[..24] + older[24..])
+  expect_estimates_as_alone(newer[..24] + older[24..], older[24..])
 }
 
 fn message_for(batch: [List<u8>], limit: Size) -> Text? {

@@ -24,6 +24,17 @@ pub fn both_estimates(packets: [List<u8>]) -> (Estimate, SmoothEstimate) {
   (plain, found)
 }
 
+pub fn expect_settled(found: SmoothEstimate, plain_error: Str, ceiling: Str) {
+  expect found.is_settled
+  expect found.plain_error.to_fixed(1) == plain_error
+  expect found.error_ceiling.to_fixed(1) == ceiling
+}
+
+// The likely error has to be within a factor of two of the real one.
+pub fn expect_good_guess(found: SmoothEstimate, sent: [i32]) {
+  expect 0.5 <= found.likely_error / rms_difference(sent, found.samples) <= 2.0
+}
+
 pub fn expect_exact(batch: [List<u8>], samples: [i32], limit: Size = 1 << 24) {
   expect swell.decode(batch, limit) == :exact(samples)
   expect swell.decode_smooth(batch, limit) == :exact(samples)
