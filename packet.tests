@@ -1,3 +1,5 @@
+import ./tests/helpers/deliveries { sealed }
+
 fn sample_header() -> Header {
   Header {
     version: 2,
@@ -13,12 +15,6 @@ fn unsealed_sample() -> List<u8> {
   var bytes = begin(sample_header(), 3)
   blocks.pack([5, -1], edit bytes)
   bytes
-}
-
-fn sealed(take bytes: List<u8>) -> List<u8> {
-  var all = bytes
-  seal(edit all)
-  all
 }
 
 fn with_byte(at: Size, value: u8) -> List<u8> {
@@ -38,7 +34,10 @@ test "a packet worked by hand" {
     [4, 0xf5],
   ])
 
-  bytes = sealed(unsealed_sample())
+  var bytes = unsealed_sample()
+  seal(edit bytes)
+  expect bytes == sealed(unsealed_sample())
+
   packet = parse(bytes)
   expect packet.header == sample_header() and packet.number == 3 and packet.body == [4, 0xf5]
 }

@@ -1,16 +1,49 @@
-// Packets that no sender wrote, made by hand from the format, with their checksums right.
+// Packets that no sender wrote, with their checksums right: real ones that were changed, and ones
+// made by hand from the format.
 
 import crc
 import random
 import sim
-import swell
+import swell { Options }
 import ./helpers/answers { smooth_estimate }
+import ./helpers/deliveries { forged, sealed }
+import ./helpers/records { noise }
+
+test "a packet that's wrong despite its checksum never makes an exact record" {
+  packets = swell.encode(noise(100, 20, 1), Options { packets: 8 })
+  wrong = forged(packets[0], 30, 0x80)
+  expect swell.decode([wrong] + packets[1..]) fails :inconsistent
+  expect swell.decode([wrong] + packets) fails :inconsistent
+  expect swell.decode(packets + [wrong]) fails :inconsistent
+}
+
+test "forged packets can't crash the receiver, or make a wrong exact record" (
+  changes: List<(u8, u8)>,
+  lost: u8,
+  in_every_packet: Bool,
+) {
+  samples = noise(21, 20, 1)
+  var packets = swell.encode(samples, Options { packets: 8 })[lost % 8..].map(bytes => bytes)
+  for number, edit bytes in packets {
+    if number > 0 and not in_every_packet { break }
+    for (at, change) in changes.first_items(3) {
+      bytes = forged(bytes, at % (bytes.size - 4), change)
+    }
+  }
+
+  decoded = swell.decode(packets) catch _ { return }
+  match decoded {
+    :exact(found) => expect found == samples
+    :estimate(found) => expect found.rms_error.is_finite()
+  }
+}
 
 data Forgery {
   version: u8,
   packet_bits: u8,
   row_bits: u8,
   sample_count: Int,
+  record_id: u32 = 7,
   fingerprint: u32,
   mean: i32,
   energy: F64,
@@ -36,7 +69,10 @@ fn any_forgery(max_padded_bits: Int = 15) -> Forgery {
 
 fn Forgery.header(self, number: Int) -> List<u8> {
   var bytes: List<u8> = [@version, u8(number), @packet_bits, @row_bits]
-  for word in [u32(@sample_count), 7, @fingerprint, u32.wrap(@mean)] { bytes.put_le32(word) }
+  for word in [u32(@sample_count), @record_id, @fingerprint, u32.wrap(@mean)] {
+    bytes.put_le32(word)
+  }
+
   bytes.put_le64(@energy.bits())
   bytes
 }
@@ -54,8 +90,7 @@ fn Forgery.packet(self, number: Int, edit rng: random.Rng) -> List<u8> {
     }
   }
 
-  bytes.put_le32(crc.crc32c(0, bytes))
-  bytes
+  sealed(bytes)
 }
 
 // Returns the packets that arrive, and how many are lost.
@@ -106,6 +141,26 @@ test "smoothing forged packets changes no label or failure, and gives sound numb
   }
 }
 
+test "the largest coefficients that a packet can hold are refused, at any loss" {
+  forgery = Forgery {
+    version: 2,
+    packet_bits: 8,
+    row_bits: 6,
+    sample_count: 12_000,
+    record_id: 0,
+    fingerprint: 0,
+    mean: 0,
+    energy: 0.0,
+  }
+
+  // One block, with 64 copies of a value that's 57 bits wide.
+  value = each(-(1 << 56), (1 << 56) - 1)
+  var block = List.filled(64 * 57 / 8, u8(0))
+  for bit in 0..64 * 57 { block[bit / 8] |= u8((value >> (bit % 57)) & 1) << (bit % 8) }
+  packets = List.filled_by(256, number => sealed(concat([forgery.header(number), [57], block])))
+  for lost in [0, 5, 255] { expect swell.decode(packets[lost..]) fails :inconsistent }
+}
+
 // With no limit, the first two would take seconds to decode, and the last would take 200 MB.
 test "a small packet that describes a huge record is refused, however few samples it has" {
   sample_count = each(0, 1, 1 << 24)
@@ -121,7 +176,7 @@ test "a small packet that describes a huge record is refused, however few sample
 
   var bytes = forgery.header(0)
   for _ in 0..1024 { bytes.extend([1, 0, 0, 0, 0, 0, 0, 0, 0]) }
-  bytes.put_le32(crc.crc32c(0, bytes))
+  bytes = sealed(bytes)
   expect swell.inspect(bytes).sample_count == sample_count
   expect swell.decode([bytes], swell.plan(3000).padded_size) fails :too_large
   expect swell.decode_smooth([bytes], swell.plan(3000).padded_size) fails :too_large

@@ -2,8 +2,8 @@
 
 import random
 import swell { Options }
-import ../model { Model, Shape, are_too_few, guessed_error }
-import ./helpers/answers { is_within, rms_difference }
+import ../model { Model, are_too_few, guessed_error }
+import ./helpers/answers { is_within, rms_difference, shape_for }
 import ./helpers/deliveries { pick, shuffled_numbers }
 import ./helpers/records { noise }
 
@@ -28,8 +28,7 @@ fn Kind.samples(self, size: Size, seed: Int) -> List<i32> {
 // Returns whether the samples settled.
 fn expect_as_modeled(samples: [i32], options: Options, numbers: [Int]) -> Bool {
   packets = swell.encode(samples, options)
-  shape = Shape.shortest(samples.size, options.packets, options.spare else (options.packets / 4))
-  model = Model(samples, shape, options.record_id)
+  model = Model(samples, shape_for(samples.size, options), options.record_id)
   basis = model.basis(numbers)
   decoded = swell.decode_smooth(pick(packets, numbers))
   :estimate(found) = decoded else {

@@ -1,13 +1,17 @@
 // Sorting a batch by its packets' labels, as a user of the package does.
 
 import random
-import swell { Options, RecordKey }
+import swell { Options, PacketInfo, RecordKey }
 import ./helpers/answers { plain_estimate }
 import ./helpers/deliveries { damaged, similar_records }
-import ./helpers/records { later_sea, sea }
+import ./helpers/records { later_sea, noise, sea }
 
-test "labels tell two records apart, even if they have the same id and length" {
-  expect swell.inspect(swell.encode(sea())[0]) != swell.inspect(swell.encode(later_sea())[0])
+test "a packet says where it belongs" {
+  packets = swell.encode(noise(100, 12, 1), Options { packets: 8, record_id: 41 })
+  key = swell.inspect(packets[0]).key
+  expected = PacketInfo { key, record_id: 41, number: 5, packet_count: 8, sample_count: 100 }
+  expect swell.inspect(packets[5]) == expected
+  expect swell.inspect(packets[5][1..]) fails :bad_checksum
 }
 
 // This is README.md's way.

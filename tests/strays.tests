@@ -32,6 +32,15 @@ test "the record with the most packets is chosen, and not the first" {
   expect_exact(swell.encode(sea())[..2] + swell.encode(later_sea())[8..], later_sea())
 }
 
+test "records aren't mixed, even if they have the same id, length, mean and energy" {
+  first = swell.encode([1, 2, 3, 4], Options { packets: 4 })
+  second = swell.encode([4, 3, 2, 1], Options { packets: 4 })
+  expect swell.decode(first + [second[0]]) == :exact([1, 2, 3, 4])
+  expect swell.decode([second[0]] + first) == :exact([1, 2, 3, 4])
+  expect swell.decode(first[..2] + [second[2]]) == swell.decode(first[..2])
+  expect swell.decode(first[..2] + second[2..]) fails :mixed_records
+}
+
 test "a damaged packet counts for no record, in either version" {
   own = encode_in(each(1, 2), one_wave(), Options { packets: 8, spare: 2 })[3..]
   a = swell.encode(sea())

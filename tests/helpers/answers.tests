@@ -1,7 +1,8 @@
 // Helpers that decode packets, and judge the answer.
 
 import math
-import swell { DecodeError, Estimate, SmoothEstimate }
+import swell { DecodeError, Estimate, Options, SmoothEstimate }
+import ../../model { Shape }
 
 pub fn plain_estimate(packets: [List<u8>]) -> Estimate {
   :estimate(found) = swell.decode(packets) else panic("too much was lost for an exact record")
@@ -60,4 +61,9 @@ pub fn rms_difference<T: Number>(samples: [i32], others: [T]) -> F64 {
 // Whether a sample is within a margin of an ideal one, once that's limited to 32 bits.
 pub fn is_within(sample: i32, ideal: F64, margin: F64) -> Bool {
   (F64(sample) - ideal.clamp(-2_147_483_648.0, 2_147_483_647.0)).abs() <= margin
+}
+
+// The table that the model pads a record to.
+pub fn shape_for(size: Size, options: Options) -> Shape {
+  Shape.shortest(size, options.packets, options.spare else (options.packets / 4))
 }

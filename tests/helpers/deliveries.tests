@@ -29,10 +29,12 @@ pub fn pick(packets: [List<u8>], numbers: [Int]) -> List<List<u8>> { numbers.map
 // Spoils the checksum.
 pub fn damaged(bytes: [u8]) -> List<u8> { bytes[..bytes.size - 1] + [~bytes[bytes.size - 1]] }
 
+// Adds the right checksum.
+pub fn sealed(bytes: [u8]) -> List<u8> { bytes + crc.crc32c(0, bytes).le_bytes()[..] }
+
 // Flips some bits of a byte, and mends the checksum. Byte 29 starts the first coefficient.
 pub fn forged(bytes: [u8], at: Size = 29, bits: u8 = 1) -> List<u8> {
   var forgery = copy bytes[..bytes.size - 4]
   forgery[at] ^= bits
-  forgery.put_le32(crc.crc32c(0, forgery))
-  forgery
+  sealed(forgery)
 }
