@@ -1,9 +1,10 @@
 // The bytes that the sender writes.
 
+import codec
 import ./model { Model }
 import ./swell { Options }
 import ./tests/helpers/answers { shape_for }
-import ./tests/helpers/records { noise }
+import ./tests/helpers/records { noise, record_w, w_options }
 
 fn coefficients_in(bytes: [u8]) -> List<Int> {
   parsed = packet.parse(bytes)
@@ -42,4 +43,9 @@ test "version 2's bytes haven't changed" {
   samples = List.filled_by(20_000, i => i32(i * i % 1009))
   packets = swell.encode(samples, Options { packets: 256, record_id: 7 })
   expect crc.crc32(0, packets.flat_map(bytes => bytes)) == 3_058_401_492
+}
+
+test "a short record's first packet has the bytes that were recorded" {
+  expect codec.hex(swell.encode(record_w(), w_options)[0])
+    == "020002020d00000007000000b33a70af2600000000000000954851410dfed9e82b693b04d68040fe"
 }

@@ -14,6 +14,18 @@ test "options that make no sense are refused" {
   expect plan(12_582_913) fails :too_many_samples
 }
 
+fn refusal_of(sample_count: Size, packets: Int, spare: Int) -> Text? {
+  _ = plan(sample_count, Options { packets, spare }) catch reason { return "{reason}" }
+  none
+}
+
+// The count of packets is judged first, then the spare ones, and then the length.
+test refusal_of {
+  20_000_000, 3, -1 => "the number of packets has to be a power of two from 1 to 256"
+  20_000_000, 4, -1 => "the number of spare packets has to be from 0 to one less than all of them"
+  20_000_000, 4, 0  => "the record would have more than 16,777,216 values with its padding"
+}
+
 test "a plan counts the padding that rounding up adds" {
   expect plan(3072)
     == Plan { spare: 16, guaranteed_losses: 3, max_packet_size: 489, padded_size: 4096 }

@@ -5,9 +5,9 @@ import crc
 import random
 import sim
 import swell { Options }
-import ./helpers/answers { smooth_estimate }
+import ./helpers/answers { expect_refused, smooth_estimate }
 import ./helpers/deliveries { forged, sealed }
-import ./helpers/records { noise }
+import ./helpers/records { noise, record_w, w_options }
 
 test "a packet that's wrong despite its checksum never makes an exact record" {
   packets = swell.encode(noise(100, 20, 1), Options { packets: 8 })
@@ -15,6 +15,18 @@ test "a packet that's wrong despite its checksum never makes an exact record" {
   expect swell.decode([wrong] + packets[1..]) fails :inconsistent
   expect swell.decode([wrong] + packets) fails :inconsistent
   expect swell.decode(packets + [wrong]) fails :inconsistent
+}
+
+test "copies that differ are noticed before the limit is, and a lone forgery after it" {
+  packets = swell.encode(record_w(), w_options)
+  forgery = forged(packets[0])
+  expect_refused(packets + [forgery], :inconsistent, limit: 15)
+  expect_refused([forgery] + packets[1..], :too_large, limit: 15)
+  expect_refused([forgery] + packets[1..], :inconsistent, limit: 16)
+  expect "{swell.DecodeError.inconsistent}"
+    == "the packets have the right checksums, but no record would produce them"
+  expect "{swell.DecodeError.too_large}"
+    == "the record has more values with its padding than max_padded_size allows"
 }
 
 test "forged packets can't crash the receiver, or make a wrong exact record" (

@@ -5,7 +5,7 @@ import crc
 import swell { Options, SmoothEstimate }
 import ../version_1
 import ./helpers/answers { both_estimates, expect_good_guess, expect_settled, rms_difference }
-import ./helpers/records { noisy_sea, one_wave, rough_readings, sea, sea_from }
+import ./helpers/records { noisy_sea, one_wave, record_w, rough_readings, sea, sea_from, w_options }
 
 // This notices a change to the format, even if it's made to the model too.
 test "version 1's bytes haven't changed" {
@@ -76,6 +76,14 @@ test "in version 1, smoothing makes rough readings worse, and the likely error s
   expect_settled(found, "118.4", "230.7")
   expect rms_difference(rough_readings(), found.samples).to_fixed(1) == "163.8"
   expect found.likely_error > found.plain_error
+}
+
+test "in version 1, a short record that lost a packet has both estimates as recorded" {
+  (plain, found) = both_estimates(version_1.encode(record_w(), w_options)[1..])
+  expect plain.samples == [225, 500, 575, 450, 475, 750, 25, -375, -900, -1025, -275, -100, 175]
+  expect found.samples == [7, 500, 793, 886, 693, 314, -193, -593, -900, -807, -493, -100, 393]
+  expect_settled(found, "249.6", "491.7")
+  expect found.likely_error.to_fixed(1) == "12.8"
 }
 
 fn wave_packets() -> List<List<u8>> {

@@ -2,7 +2,17 @@
 
 import swell { Options }
 import ./helpers/answers { both_estimates, expect_good_guess, expect_settled, rms_difference }
-import ./helpers/records { noisy_sea, one_wave, rough_readings, sea, sea_from }
+import ./helpers/records { noisy_sea, one_wave, record_w, rough_readings, sea, sea_from, w_options }
+
+// Several of the plain samples are halves before rounding, such as 440.5 and 859.5, so this notices
+// even a tiny change to the arithmetic.
+test "a short record that lost a packet has both estimates as recorded" {
+  (plain, found) = both_estimates(swell.encode(record_w(), w_options)[1..])
+  expect plain.samples == [-119, 440, 860, 900, 760, 419, -140, -600, -840, -740, -500, -40, 340]
+  expect found.samples == [-27, 486, 814, 900, 714, 327, -186, -600, -886, -786, -500, -86, 386]
+  expect_settled(found, "66.0", "117.0")
+  expect found.likely_error.to_fixed(1) == "15.0"
+}
 
 // The plain error, the smooth one, the likely error and the ceiling, when the first packets are
 // lost.

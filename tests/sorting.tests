@@ -2,9 +2,9 @@
 
 import random
 import swell { Options, PacketInfo, RecordKey }
-import ./helpers/answers { plain_estimate }
-import ./helpers/deliveries { damaged, similar_records }
-import ./helpers/records { later_sea, noise, sea }
+import ./helpers/answers { expect_exact, expect_refused, plain_estimate }
+import ./helpers/deliveries { damaged, forged, in_unknown_version, similar_records }
+import ./helpers/records { later_sea, noise, record_w, sea, w_options }
 
 test "a packet says where it belongs" {
   packets = swell.encode(noise(100, 12, 1), Options { packets: 8, record_id: 41 })
@@ -43,6 +43,16 @@ test "sorting saves the records that another outnumbers" {
   expect b.packets_lost == 191 and swell.decode(part_of_b) == :estimate(b)
   expect sorted_by_key(batch).map(group => swell.decode(group))
     == [:exact(sea()), :exact([]), :estimate(b)]
+}
+
+test "a group that's refused doesn't harm the others" {
+  w = swell.encode(record_w(), w_options)
+  spoiled = [forged(w[0]), in_unknown_version(w[0])]
+  groups = sorted_by_key(w + spoiled + swell.encode(sea())[8..] + swell.encode([])[63..])
+  expect groups.map(group => group.size) == [5, 56, 1]
+  expect_refused(groups[0], :inconsistent, limit: 4096)
+  expect_exact(groups[1], sea(), limit: 4096)
+  expect_exact(groups[2], [], limit: 4096)
 }
 
 // The test knows which record each packet came from, so it never compares headers.

@@ -38,3 +38,6 @@ pub fn forged(bytes: [u8], at: Size = 29, bits: u8 = 1) -> List<u8> {
   forgery[at] ^= bits
   sealed(forgery)
 }
+
+// Turns a packet in version 2 into one that says it's in version 3.
+pub fn in_unknown_version(bytes: [u8]) -> List<u8> { forged(bytes, at: 0, bits: 2 ^ 3) }

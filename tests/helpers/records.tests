@@ -2,6 +2,7 @@
 
 import math
 import random
+import swell { Options }
 
 // Samples of up to this many bits.
 pub fn noise(size: Size, bits: Int, seed: Int) -> List<i32> {
@@ -35,3 +36,10 @@ pub fn noisy_sea(size: Size, seed: Int) -> List<i32> {
 pub fn rough_readings() -> List<i32> { List.filled_by(3000, i => i32(7919 * i * i % 1009 - 504)) }
 
 pub fn one_wave() -> List<i32> { [0, 500, 800, 900, 700, 300] }
+
+// The record of the worked examples, which is short enough to give in full.
+pub fn record_w() -> List<i32> {
+  [0, 500, 800, 900, 700, 300, -200, -600, -900, -800, -500, -100, 400]
+}
+
+pub const w_options = Options { packets: 4, spare: 0, record_id: 7 }
