@@ -4,6 +4,7 @@ import math
 import ./arrivals { Arrivals, DecodeError }
 import ./equations { Equations }
 import ./hadamard
+import ./last_row
 import ./layout { Layout, block_is_inside, tile_is_table }
 import ./least_squares { Projection }
 import ./packet { Header }
@@ -64,11 +65,10 @@ pub fn fit(arrived: Arrivals, known: Equations) -> Fit fails DecodeError {
 
   // The last row may have padding too. It never determines a record, but it does improve one.
   proof equations.guarantee_holds(known)
-  last_row = layout.data_rows().last() else panic("an empty record is always determined")
-  uses_last_row_padding =
-    layout.last_row_size() < layout.row_size and not known.determines(last_row)
+  last = layout.data_rows().last() else panic("an empty record is always determined")
+  uses_last_row_padding = layout.last_row_size() < layout.row_size and not known.determines(last)
   if uses_last_row_padding {
-    clear_last_row_padding(edit rows, projection.influence_of(last_row), header)
+    last_row.clear_padding_by_rows(edit rows, projection.influence_of(last), header)
   }
 
   hadamard.transform_float_rows(edit rows, layout.data_row_count(), layout.row_size)
@@ -137,40 +137,6 @@ fn transformed_rows(arrived: Arrivals, projection: Projection, signs: Signs) -> 
   }
 
   rows
-}
-
-// Makes the smallest change that turns the last row's padding into zeros, and still agrees with
-// the packets.
-fn clear_last_row_padding(edit rows: [F64], influence: [F64], header: Header) {
-  spec shape = header.layout
-  proved require shape.data_row_count() > 0, rows.size == shape.data_row_count() * shape.row_size
-  proved require influence.size == shape.packet_count
-
-  claim never panics
-
-  layout = header.layout
-  signs = Signs(header)
-  var excess = copy rows[rows.size - layout.row_size..]
-  hadamard.transform_floats(edit excess)
-  places.keep_padding(edit excess, header)
-  hadamard.transform_floats(edit excess)
-
-  data_rows = layout.data_rows()
-  last_row = data_rows[data_rows.size - 1]
-  width = layout.block_size()
-  var change = List.filled(width, 0.0)
-  for data_row, row in data_rows {
-    factor = -influence[row] / F64(layout.row_size)
-    for block in 0..layout.block_count() {
-      change.copy_from(excess[block * width..][..width])
-      hadamard.flip_float_signs(edit change, signs.for_dealing(row ^ last_row, block))
-      least_squares.add_multiple(
-        edit rows[layout.block_start(data_row, block)..][..width],
-        factor,
-        change,
-      )
-    }
-  }
 }
 
 simd fn samples_of(take scrambled_rows: List<F64>, header: Header) -> List<i32> {

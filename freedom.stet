@@ -6,9 +6,10 @@
 import math
 import ./estimate { Fit }
 import ./hadamard
+import ./last_row
 import ./layout { max_packets, product_is_power_of_two }
 import ./packet { Header }
-import ./places { Columns, keep_padding }
+import ./places { Columns }
 import ./signs { Signs }
 
 // The matrix is cut into bands of this many rows, whose sums fit in registers.
@@ -20,10 +21,10 @@ pub type Freedom {
   pub readonly header: Header,
 
   // Room to work in. It goes a column at a time, so that even short rows make long loops. Each
-  // column has `packet_count` places, and starts with its data rows.
+  // column has `packet_count` cells, and starts with its data rows.
   table: List<F64>,
-  dealing_signs: List<i8>,  // For each place in the table.
-  places: List<u32>,        // For each sample.
+  dealing_signs: List<i8>,  // For each cell of the table.
+  sample_cells: List<u32>,  // For each sample, its index in the table.
   sample_signs: List<i8>,
   bands: List<Band>,
 
@@ -32,8 +33,9 @@ pub type Freedom {
 }
   claim @header.layout.sample_count > 0
   claim @table.size == @header.layout.padded_size() and @dealing_signs.size == @table.size
-  claim @places.size == @header.layout.sample_count and @sample_signs.size == @places.size
-  claim every place in @places { place < @table.size }
+  claim @sample_cells.size == @header.layout.sample_count
+    and @sample_signs.size == @sample_cells.size
+  claim every cell in @sample_cells { cell < @table.size }
   claim are_bands(@bands, @header.layout.data_row_count())
   claim if @last_row_influence is some(influence) {
     influence.size == @header.layout.data_row_count()
@@ -50,7 +52,7 @@ pub fn Freedom.new(fit: Fit) -> Freedom {
   layout = fit.header.layout
   signs = Signs(fit.header)
   var dealing_signs = List.filled(layout.padded_size(), i8(0))
-  var places = List.filled(layout.sample_count, u32(0))
+  var sample_cells = List.filled(layout.sample_count, u32(0))
   var sample_signs = List.filled(layout.sample_count, i8(0))
   for block in 0..layout.block_count() {
     columns = Columns(fit.header, block)
@@ -59,10 +61,10 @@ pub fn Freedom.new(fit: Fit) -> Freedom {
       for_samples = signs.for_samples(row, block)
       for i in 0..layout.block_size() {
         column = block * layout.block_size() + i
-        place = column * layout.packet_count + data_row
-        dealing_signs[place] = sign_at(for_dealing, i)
+        cell = column * layout.packet_count + data_row
+        dealing_signs[cell] = sign_at(for_dealing, i)
         at = columns.position(data_row, i) else continue
-        places[at] = u32(place)
+        sample_cells[at] = u32(cell)
         sample_signs[at] = sign_at(for_samples, i)
       }
     }
@@ -72,13 +74,16 @@ pub fn Freedom.new(fit: Fit) -> Freedom {
   // however small they are. The influence needs that, since it's divided by one of them.
   parts = layout.data_rows().map(row => fit.projection.free_part(row))
   matrix = parts.map(a => parts.map(b => math.dot(a, b) / F64(layout.packet_count)))
+
+  // `Projection.influence_of` gives the same numbers, but for rounding. These have to match the
+  // matrix that `restrict` uses, or on nearly dependent equations the search doesn't settle.
   last = matrix.size - 1
   influence = matrix[last].map(entry => entry / matrix[last][last])
   Freedom {
     header: fit.header,
     table: List.filled(layout.padded_size(), 0.0),
     dealing_signs,
-    places,
+    sample_cells,
     sample_signs,
     bands: bands_of(matrix),
     last_row_influence: if fit.uses_last_row_padding { influence } else { none },
@@ -112,7 +117,7 @@ pub simd fn Freedom.restrict(edit self, edit change: [F64]) {
   height = @header.layout.packet_count
   count = @header.layout.data_row_count()
   @table.fill(0.0)
-  for i, place in @places { @table[place] = change[i] * F64(@sample_signs[i]) }
+  for i, cell in @sample_cells { @table[cell] = change[i] * F64(@sample_signs[i]) }
   proof product_is_power_of_two(height, @header.layout.row_size)
   hadamard.transform_floats(edit @table, height)
 
@@ -126,12 +131,12 @@ pub simd fn Freedom.restrict(edit self, edit change: [F64]) {
   }
 
   if @last_row_influence is some(influence) {
-    clear_last_row_padding(edit @table, @dealing_signs, influence, @header)
+    last_row.clear_padding_by_columns(edit @table, @dealing_signs, influence, @header)
   }
 
   hadamard.transform_floats(edit @table, height)
   scale = 1.0 / F64(@header.layout.row_size)
-  for i, place in @places { change[i] = @table[place] * F64(@sample_signs[i]) * scale }
+  for i, cell in @sample_cells { change[i] = @table[cell] * F64(@sample_signs[i]) * scale }
 }
 
 inline fn multiply(bands: [Band], column: [F64], edit product: [F64; max_packets]) {
@@ -144,34 +149,5 @@ inline fn multiply(bands: [Band], column: [F64], edit product: [F64; max_packets
     }
 
     product[at * band_size..][..band_size].copy_from(sums)
-  }
-}
-
-// Makes the smallest change that turns the last row's padding into zeros, as the plain estimate
-// does to its own table.
-inline fn clear_last_row_padding(
-  edit table: [F64],
-  dealing_signs: [i8],
-  influence: [F64],
-  header: Header,
-) {
-  proved require table.size == header.layout.padded_size(), dealing_signs.size == table.size
-  proved require influence.size == header.layout.data_row_count() > 0
-
-  claim never panics
-
-  layout = header.layout
-  height = layout.packet_count
-  last = influence.size - 1
-  var excess = List.filled_by(layout.row_size, column => table[column * height + last])
-  hadamard.transform_floats(edit excess)
-  keep_padding(edit excess, header)
-  hadamard.transform_floats(edit excess)
-
-  for column, amount in excess {
-    edit run = table[column * height..][..influence.size]
-    signs = dealing_signs[column * height..][..influence.size]
-    factor = amount * F64(signs[last]) / F64(layout.row_size)
-    for i in 0..run.size { run[i] -= factor * influence[i] * F64(signs[i]) }
   }
 }

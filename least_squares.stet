@@ -102,19 +102,22 @@ pub fn Projection.fill_lost_rows(self, edit tile: [F64]) {
   }
 }
 
-// If one more row's value were known, how would the estimate follow? Returns how far each row of a
-// column moves, when `row` moves by one. The padding mustn't already determine that row.
+// If one more row's value were known, how would the estimate follow? Returns how far each data row
+// of a column moves, when `row` moves by one. The padding mustn't already determine that row.
+//
+// This takes one transform. `Freedom.new` reads the same numbers from a matrix that costs far more,
+// and says why.
 pub fn Projection.influence_of(self, row: u8) -> List<F64> {
   proved require row < @layout.packet_count
 
   claim never panics
-  claim result.size == @layout.packet_count
+  claim result.size == @layout.data_row_count()
 
   free = @free_part(row)
   var column = List.filled(@layout.packet_count, 0.0)
   for i, lost_row in @lost_rows { column[lost_row] = free[i] }
   hadamard.transform_floats(edit column)
-  column.map(item => item / column[row])
+  @layout.data_rows().map(other => column[other] / column[row])
 }
 
 // The part of a row's equation that doesn't follow from the padding's.

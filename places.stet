@@ -117,20 +117,3 @@ pub inline fn Columns.position(self, data_row: Size, i: Size) -> Size? {
   if at >= @starts[i + 1] { return none }
   if at < @sample_count { at } else { at - @sample_count }
 }
-
-// Sets the last data row's samples to zero, which leaves only what's in its padding.
-pub fn keep_padding(edit last_row: [F64], header: Header) {
-  proved require last_row.size == header.layout.row_size, header.layout.data_row_count() > 0
-
-  claim never panics
-
-  layout = header.layout
-  data_row = layout.data_row_count() - 1
-  for block in 0..layout.block_count() {
-    columns = Columns(header, block)
-    edit run = last_row[block * layout.block_size()..][..layout.block_size()]
-    for i in 0..run.size {
-      if columns.position(data_row, i) is not none { run[i] = 0.0 }
-    }
-  }
-}
