@@ -43,13 +43,13 @@ fn parsed(bytes: [u8]) -> Packet? {
   packet.parse(bytes) catch _ { none }
 }
 
-// Where packets disagree, all of them are refused, since keeping the first or the last would let
-// their order decide.
+// Takes the packets of one record. Where they disagree, all of them are refused, since keeping the
+// first or the last would let their order decide.
 pub fn collect(packets: [Packet]) -> Arrivals fails DecodeError {
+  proved require is_one_record(packets)
+
   claim if packets.is_empty() {
     fails :no_packets
-  } else if not is_one_record(packets) {
-    fails :mixed_records
   } else if not copies_agree(packets) {
     fails :inconsistent
   } else {
@@ -70,8 +70,6 @@ pub fn collect(packets: [Packet]) -> Arrivals fails DecodeError {
   }
 
   header = packets.first()?.header else fail :no_packets
-  if packets.any(each => each.header != header) { fail :mixed_records }
-
   var bodies = List<[u8]?>.filled(header.layout.packet_count, none)
   for each in packets {
     if bodies[each.number] is some(earlier) and earlier != each.body { fail :inconsistent }
@@ -81,7 +79,7 @@ pub fn collect(packets: [Packet]) -> Arrivals fails DecodeError {
   Arrivals { header, bodies }
 }
 
-spec fn is_one_record(packets: [Packet]) -> Bool {
+pub spec fn is_one_record(packets: [Packet]) -> Bool {
   every a in packets {
     every b in packets { a.header == b.header }
   }

@@ -246,8 +246,6 @@ pub proof fn only_a_tie_is_mixed(batch: [List<u8>], limit: Size) {
 
     if strays.filter_out(parsed) returns kept {
       prove every each in kept { is_most_heard(batch, each.header) }
-      prove (swell.decode(batch, limit) fails :mixed_records)
-        == (arrivals.collect(kept) fails :mixed_records)
     }
   }
 }

@@ -3,29 +3,39 @@
 
 part proofs/strays
 
+import ./arrivals { DecodeError }
 import ./layout { max_packets }
 import ./packet { Header, Packet }
 
-// Keeps only the packets of the record that has the most. If several tie, it keeps all of theirs,
-// so the batch is still mixed.
-pub fn filter_out(take packets: List<Packet>) -> List<Packet> {
+// Keeps only the packets of the record that has the most. A tie is refused, since there's no
+// telling which record was wanted.
+pub fn filter_out(take packets: List<Packet>) -> List<Packet> fails DecodeError {
   spec batch = old packets
   claim never panics
-  claim every each in result { batch.has(each) and has_most(batch, each.header) }
-  claim every each in batch {
-    if has_most(batch, each.header) { result.has(each) }
+  claim if is_tie(batch) { fails :mixed_records } else { succeeds }
+  claim if succeeds {
+    (every each in result { batch.has(each) and has_most(batch, each.header) })
+      and every each in batch {
+        if has_most(batch, each.header) { result.has(each) }
+      }
   }
 
-  claim result.is_empty() == batch.is_empty()
-  claim if every each in batch { each.header == batch[0].header } { identical(result, batch) }
+  claim if succeeds {
+    arrivals.is_one_record(result) and result.is_empty() == batch.is_empty()
+  }
+
+  claim if arrivals.is_one_record(batch) { succeeds and identical(result, batch) }
 
   // A batch from a single record doesn't pay for counting.
   first = packets.first()?.header else return packets
   if packets.all(each => each.header == first) { return packets }
 
   counts = count_by_record(packets)
-  most = packets.map(each => counts[each.header]).max() else panic("there are packets")
-  packets.into_filtered(each => counts[each.header] == most)
+  leader = packets.max_by(each => counts[each.header])?.header else panic("there are packets")
+  most = counts[leader]
+  is_tied = packets.any(each => each.header != leader and counts[each.header] == most)
+  if is_tied { fail :mixed_records }
+  packets.into_filtered(each => each.header == leader)
 }
 
 // Each packet number counts once, or duplicates could change which record is chosen.
@@ -59,6 +69,15 @@ fn count_by_record(packets: [Packet]) -> Map<Header, Int> {
   }
 
   counts
+}
+
+// Whether two records both have the most packets.
+pub spec fn is_tie(packets: [Packet]) -> Bool {
+  any a in packets {
+    any b in packets {
+      a.header != b.header and has_most(packets, a.header) and has_most(packets, b.header)
+    }
+  }
 }
 
 pub spec fn has_most(packets: [Packet], header: Header) -> Bool {

@@ -113,7 +113,7 @@ spec fn are_same_packets(a: [packet.Packet], b: [packet.Packet]) -> Bool {
 }
 
 proof fn collected_alike(a: [packet.Packet], b: [packet.Packet]) {
-  require are_same_packets(a, b)
+  require are_same_packets(a, b), arrivals.is_one_record(a)
 
   claim (arrivals.collect(a) succeeds) == (arrivals.collect(b) succeeds)
   claim if arrivals.collect(a) fails first {

@@ -37,6 +37,7 @@ pub proof fn order_is_ignored(a: [Packet], b: [Packet]) {
   require every each in b { a.has(each) }
 
   claim every each in a { has_most(a, each.header) == has_most(b, each.header) }
+  claim is_tie(a) == is_tie(b)
 
   prove every header: Header { count_of(a, header) == count_of(b, header) } by {
     counts_match(a, b, header)
