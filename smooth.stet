@@ -69,25 +69,36 @@ pub fn improve(fit: Fit) -> SmoothEstimate {
   }
 }
 
-// Returns the likely error and the ceiling. A move can't change the error by more than its length.
-fn errors_after(moved: F64, plain_error: F64, guess: F64) -> (F64, F64) {
+// Returns the likely error and the ceiling. A move can't change the error by more than its length,
+// so a guess is kept within that of the plain error. With no guess, the likely error is the
+// ceiling.
+fn errors_after(moved: F64, plain_error: F64, guess: F64?) -> (F64, F64) {
   proved require not plain_error.is_finite() or 0.0 <= moved <= plain_error
 
   claim are_ordered(plain_error, result.0, result.1)
 
   floor = plain_error - moved
   ceiling = plain_error + moved
-  (if guess < floor { floor } else if guess <= ceiling { guess } else { ceiling }, ceiling)
+  error = guess else return (ceiling, ceiling)
+
+  // The ceiling comes last so that a NaN, which fails every comparison, gets the safe answer.
+  likely = if error < floor { floor } else if error <= ceiling { error } else { ceiling }
+  (likely, ceiling)
 }
 
+// A smooth curve can fit a few equations whatever was sent, and a cubic, which has no fourth
+// differences, can fit four. So it takes more than four, and more than an eighth of the samples.
+fn can_guess(equations: Int, sample_count: Size) -> Bool {
+  equations > 4 and 8 * equations > sample_count
+}
+
+// Returns none if too little arrived to support a guess.
+//
 // Smoothing's error comes from the sent record's fourth differences, which are its roughness's
 // slope. A small loss sees the square root of its share of them, and undoes that by moving a sixth
 // as far. The last factor, which makes up for larger losses, was fitted to measurements.
-fn guessed_error(values: [F64], fit: Fit) -> F64 {
-  // A smooth curve can fit a few equations whatever was sent, and a cubic, which has no fourth
-  // differences, can fit four. Then only the ceiling limits the error.
-  equations = values.size - fit.missing_equations
-  if equations <= 4 or 8 * equations <= values.size { return F64.infinity() }
+fn guessed_error(values: [F64], fit: Fit) -> F64? {
+  if not can_guess(values.size - fit.missing_equations, values.size) { return none }
 
   fourth_differences = List.filled_by(values.size - 4, i => {
     values[i] - 4.0 * values[i + 1] + 6.0 * values[i + 2] - 4.0 * values[i + 3] + values[i + 4]
