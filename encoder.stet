@@ -10,7 +10,7 @@ import crc
 import ./blocks
 import ./hadamard
 import ./layout { Layout, other_runs_are_kept, run_is_slice, tile_is_table }
-import ./packet { Header, Version, latest_version }
+import ./packet { Header, Version }
 import ./places { Columns }
 import ./sent
 import ./signs { Signs }
@@ -18,12 +18,7 @@ import ./summary
 import ./tables { row_of, zeros }
 
 // Only tests ask for an older version, to check that its packets are still read.
-pub fn encode(
-  samples: [i32],
-  layout: Layout,
-  record_id: u32,
-  version: Version = latest_version,
-) -> List<List<u8>> {
+pub fn encode(samples: [i32], layout: Layout, record_id: u32, version: Version) -> List<List<u8>> {
   require samples.size == layout.sample_count
 
   claim never panics

@@ -5,7 +5,7 @@ import ./arrivals { Arrivals, DecodeError }
 import ./equations { Equations }
 import ./hadamard
 import ./last_row
-import ./layout { Layout, block_is_inside, tile_is_table }
+import ./layout { tile_is_table }
 import ./least_squares { Projection }
 import ./packet { Header }
 import ./places { Columns }

@@ -9,7 +9,7 @@ part proofs/layout
 
 import splitmix
 import ./hadamard
-import ./tables { row_is_before, row_of }
+import ./tables { row_of }
 
 // A packet's number is one byte.
 pub const max_packets = 256

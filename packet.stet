@@ -56,6 +56,10 @@ Damage is Shown {
 
 pub fn Header.energy(self) -> F64 { F64.from_bits(@energy_bits) }
 
+// Where the format's pseudo-random choices start from. It depends on the record's contents, so no
+// shape of wave is always unlucky.
+pub fn Header.seed(self) -> u64 { (u64(@record_id) << 32) | u64(@fingerprint) }
+
 // Whether these bytes are the packet with this header and number, as the format above has it.
 pub spec fn is_packet(bytes: [u8], header: Header, number: u8) -> Bool {
   bytes.size >= header_size + checksum_size

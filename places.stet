@@ -12,9 +12,12 @@
 
 part proofs/places
 
+import splitmix
 import ./layout { max_block_size }
 import ./packet { Header }
-import ./signs { Signs }
+
+// The version that neither spaces the full columns nor starts at a pseudo-random sample.
+const unspread_version = 1
 
 // Whether a sample goes at this place in the data rows. The other places are padding.
 pub spec fn has_sample(header: Header, data_row: Int, column: Int) -> Bool {
@@ -33,10 +36,13 @@ pub spec fn position_of(header: Header, data_row: Int, column: Int) -> Int {
   if at < header.layout.sample_count { at } else { at - header.layout.sample_count }
 }
 
+// Which of the record's samples goes first in the table.
 fn first_sample(header: Header) -> Size {
   claim result < header.layout.sample_count or result == 0
 
-  if header.version == 1 { 0 } else { Signs(header).first_sample(header.layout.sample_count) }
+  count = header.layout.sample_count
+  if header.version == unspread_version or count == 0 { return 0 }
+  Size(splitmix.mix(header.seed()) % u64(count))
 }
 
 // How many samples the earlier columns have.
@@ -44,7 +50,7 @@ spec fn column_start(header: Header, column: Int) -> Int {
   opaque
 
   layout = header.layout
-  full_columns = if header.version == 1 {
+  full_columns = if header.version == unspread_version {
     min(column, layout.last_row_size())
   } else {
     column * layout.last_row_size() / layout.row_size
@@ -83,7 +89,7 @@ pub inline fn Columns.new(header: Header, block: Size) -> Columns {
     column = block * layout.block_size() + i
     proof shift_divides(header, column)
     proof columns_are_in_order(header, column, column)
-    full_columns = if header.version == 1 {
+    full_columns = if header.version == unspread_version {
       min(column, last_row_size)
     } else {
       (column * last_row_size) >> layout.row_size.trailing_zeros()

@@ -31,7 +31,7 @@ test "no stretch of the record has much more than its share of a row's samples" 
   size = 1 + rng.below(5000)
   shape = layout.plan(size, packet_count, rng.below(packet_count)) else panic("it's short")
   length = 1 + rng.below(size)
-  for row in positions_by_row(summary.header_for(List.filled(size, i32(0)), shape, seed)) {
+  for row in positions_by_row(summary.header_for(List.filled(size, i32(0)), shape, seed, 2)) {
     positions = row.sorted()
     too_many = (row.size * length).ceil_div(size) + 2
     for i, last in positions {

@@ -38,7 +38,12 @@ pub proof fn labels_are_right(samples: [i32], options: Options, packets: [List<u
     sample_count: samples.size,
   }
 
-  header = summary.header_for(samples, layout_of(samples.size, options), options.record_id)
+  header = summary.header_for(
+    samples,
+    layout_of(samples.size, options),
+    options.record_id,
+    packet.latest_version,
+  )
   packet_is_parsed(packets, samples, header, 0)
   packet_is_parsed(packets, samples, header, number)
 }
@@ -99,7 +104,7 @@ pub proof fn losses_are_handled(
   claim if lost <= plan.guaranteed_losses { is_determined(packets, received, shape) }
   claim if lost > plan.spare { not is_determined(packets, received, shape) }
 
-  header = summary.header_for(samples, shape, options.record_id)
+  header = summary.header_for(samples, shape, options.record_id, packet.latest_version)
   if arrivals.undamaged(received) returns parsed {
     parsed_as_sent(parsed, received, packets, samples, header)
     prove arrivals.collect(parsed) succeeds
@@ -281,7 +286,12 @@ pub proof fn fewer_strays_do_no_harm(
 ) {
   require swell.encode(samples, options) returns encoded and encoded == packets
 
-  spec header = summary.header_for(samples, layout_of(samples.size, options), options.record_id)
+  spec header = summary.header_for(
+    samples,
+    layout_of(samples.size, options),
+    options.record_id,
+    packet.latest_version,
+  )
 
   require every bytes in received { packets.has(bytes) and batch.has(bytes) }
   require every bytes in batch {

@@ -1,21 +1,12 @@
-// The pseudo-random choices that sender and receiver have to agree on. They depend on the record's
-// contents, so no shape of wave is always unlucky. Each word has a bit for each column of a block.
+// The pseudo-random signs that sender and receiver have to agree on. Each word has a bit for each
+// column of a block.
 
 import splitmix
 import ./packet { Header }
 
 pub type Signs { seed: u64 }
 
-pub fn Signs.new(header: Header) -> Signs {
-  Signs { seed: (u64(header.record_id) << 32) | u64(header.fingerprint) }
-}
-
-// Which of the record's samples goes first in the table.
-pub fn Signs.first_sample(self, sample_count: Size) -> Size {
-  claim result < sample_count or result == 0
-
-  if sample_count == 0 { 0 } else { Size(splitmix.mix(@seed) % u64(sample_count)) }
-}
+pub fn Signs.new(header: Header) -> Signs { Signs { seed: header.seed() } }
 
 // Which of a row's samples are negated before the transform.
 pub fn Signs.for_samples(self, row: u8, block: Size) -> u64 { @word(block, 8 + u16(row)) }

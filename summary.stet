@@ -2,14 +2,9 @@
 
 import crc
 import ./layout { Layout }
-import ./packet { Header, Version, latest_version }
+import ./packet { Header, Version }
 
-pub fn header_for(
-  samples: [i32],
-  layout: Layout,
-  record_id: u32,
-  version: Version = latest_version,
-) -> Header {
+pub fn header_for(samples: [i32], layout: Layout, record_id: u32, version: Version) -> Header {
   require samples.size == layout.sample_count
 
   claim never panics

@@ -99,9 +99,10 @@ pub fn encode(samples: [i32], options: Options = Options {}) -> List<List<u8>> f
   }
 
   shape = layout_for(samples.size, options)
-  packets = encoder.encode(samples, shape, options.record_id)
+  packets = encoder.encode(samples, shape, options.record_id, packet.latest_version)
+  spec header = summary.header_for(samples, shape, options.record_id, packet.latest_version)
   prove every number, bytes in packets { bytes.size <= packet.max_size(shape) } by {
-    packet.size_is_limited(bytes, summary.header_for(samples, shape, options.record_id), u8(number))
+    packet.size_is_limited(bytes, header, u8(number))
   }
 
   packets

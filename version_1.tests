@@ -9,5 +9,5 @@ pub fn encode(samples: [i32], options: Options = Options {}) -> List<List<u8>> {
   packet_count = layout.PacketCount(options.packets)
   shape = layout.plan(samples.size, packet_count, options.spare else (packet_count / 4))
     else panic("the tests' records aren't too long")
-  encoder.encode(samples, shape, options.record_id, version: 1)
+  encoder.encode(samples, shape, options.record_id, 1)
 }

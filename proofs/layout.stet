@@ -75,7 +75,7 @@ pub proof fn other_runs_are_kept(
   )
 }
 
-pub proof fn block_is_inside(layout: Layout, data_row: Int, block: Int) {
+proof fn block_is_inside(layout: Layout, data_row: Int, block: Int) {
   require 0 <= data_row < layout.data_row_count(), 0 <= block < layout.block_count()
 
   spec width = layout.block_size()
