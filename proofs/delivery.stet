@@ -108,83 +108,44 @@ proof fn same_losses(
   equations.only_rows_matter(rows, lost_rows(packets, received, shape), shape)
 }
 
-spec fn are_same_packets(a: [packet.Packet], b: [packet.Packet]) -> Bool {
-  (every each in a { b.has(each) }) and every each in b { a.has(each) }
-}
-
-proof fn collected_alike(a: [packet.Packet], b: [packet.Packet]) {
-  require are_same_packets(a, b), arrivals.is_one_record(a)
-
-  claim (arrivals.collect(a) succeeds) == (arrivals.collect(b) succeeds)
-  claim if arrivals.collect(a) fails first {
-    if arrivals.collect(b) fails second { first == second }
-  }
-
-  claim if arrivals.collect(a) returns x {
-    if arrivals.collect(b) returns y { identical(x, y) }
-  }
-
-  prove a.is_empty() or b.has(a[0])
-
-  if arrivals.collect(a) returns x {
-    if arrivals.collect(b) returns y {
-      prove x.header == y.header
-      prove every i in 0..x.bodies.size { x.bodies[i] == y.bodies[i] }
-    }
-  }
-}
-
-proof fn counted_as_heard(parsed: [packet.Packet], batch: [List<u8>]) {
-  require arrivals.undamaged(batch) returns _, identical(arrivals.undamaged(batch), parsed)
-
-  claim every header: Header { strays.count_of(parsed, header) == heard(batch, header) }
-
-  prove every header: Header { strays.count_of(parsed, header) == heard(batch, header) } by {
-    unfold strays.count_of(parsed, header)
-    count_same(
-      range_list(0, 256),
-      number => strays.has_number(parsed, header, number),
-      number => any bytes in batch { is_from(bytes, header) and bytes[1] == number },
-    )
-  }
-}
-
-proof fn heard_as_sent(
-  batch: [List<u8>],
+// The receiver sees the record that was sent, with just the losses that really happened.
+proof fn delivery_is_collected(
   received: [List<u8>],
   packets: [List<u8>],
   samples: [i32],
   header: Header,
 ) {
-  require are_packets(packets, samples, header)
-  require every bytes in received { packets.has(bytes) and batch.has(bytes) }
+  require are_packets(packets, samples, header), is_delivery(received, packets)
 
-  claim every bytes in received { is_from(bytes, header) }
-  claim heard(batch, header) >= packets.count(bytes => received.has(bytes))
+  spec shape = header.layout
+  spec lost = lost_count(packets, received)
+  spec determined = is_determined(packets, received, shape)
+  claim if arrivals.undamaged(received) returns parsed {
+    arrivals.is_one_record(parsed)
+      and (arrivals.collect(parsed) succeeds)
+      and if arrivals.collect(parsed) returns arrived {
+        arrived.header == header
+          and arrived.agree_with(samples)
+          and if arrived.lost_rows() returns rows {
+            rows.size == lost and equations.are_determined(rows, shape) == determined
+          }
+      }
+  }
 
-  prove every number, bytes in packets { is_from(bytes, header) and bytes[1] == number }
-  prove packets.all_distinct(bytes => number_on(bytes))
+  claim if lost <= shape.guaranteed_losses() { determined }
+  claim if lost > shape.padding_rows().size { not determined }
 
-  pigeonhole(
-    packets.filter(bytes => received.has(bytes)),
-    bytes => number_on(bytes),
-    numbers_heard(batch, header),
-  )
-}
+  if arrivals.undamaged(received) returns parsed {
+    parsed_as_sent(parsed, received, packets, samples, header)
+    prove arrivals.collect(parsed) succeeds
+    if arrivals.collect(parsed) returns arrived {
+      collected_as_sent(arrived, parsed, received, packets, samples, header)
+      if arrived.lost_rows() returns rows {
+        same_losses(arrived, rows, packets, received)
 
-proof fn heard_among(batch: [List<u8>], header: Header, others: [List<u8>]) {
-  require every bytes in batch { others.has(bytes) or not is_from(bytes, header) }
-
-  claim heard(batch, header) <= others.size
-
-  pigeonhole(numbers_heard(batch, header), number => number, others.map(bytes => number_on(bytes)))
-}
-
-spec fn number_on(bytes: [u8]) -> Int { bytes.get(1) else 0 }
-
-spec fn numbers_heard(batch: [List<u8>], header: Header) -> [Int] {
-  claim result.size == heard(batch, header) and result.all_distinct(number => number)
-
-  range_list(0, 256)
-    .filter(number => any bytes in batch { is_from(bytes, header) and bytes[1] == number })
+        // This is what ties the plan's numbers to the losses, even if the record is too large.
+        if equations.Equations(rows, shape) returns known { prove known.layout == shape }
+      }
+    }
+  }
 }
