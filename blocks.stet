@@ -8,7 +8,6 @@
 part proofs/blocks
 
 import ./layout { max_block_size }
-import ./tables
 
 const max_width = 57
 
