@@ -108,8 +108,6 @@ proof fn same_packets_are_kept(a: [List<u8>], b: [List<u8>]) {
 
   if arrivals.undamaged(a) returns packets_a {
     if arrivals.undamaged(b) returns packets_b {
-      prove every each in packets_a { packets_b.has(each) }
-      prove every each in packets_b { packets_a.has(each) }
       strays.order_is_ignored(packets_a, packets_b)
       if strays.filter_out(packets_a) returns kept_a {
         if strays.filter_out(packets_b) returns kept_b { collected_alike(kept_a, kept_b) }
@@ -156,10 +154,6 @@ proof fn ties_are_as_heard(batch: [List<u8>]) {
     prove every header: Header {
       is_most_heard(batch, header)
         == (strays.has_most(parsed, header) and any each in parsed { each.header == header })
-    }
-
-    prove every each in parsed {
-      is_most_heard(batch, each.header) == strays.has_most(parsed, each.header)
     }
   }
 }

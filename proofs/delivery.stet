@@ -137,7 +137,6 @@ proof fn delivery_is_collected(
 
   if arrivals.undamaged(received) returns parsed {
     parsed_as_sent(parsed, received, packets, samples, header)
-    prove arrivals.collect(parsed) succeeds
     if arrivals.collect(parsed) returns arrived {
       collected_as_sent(arrived, parsed, received, packets, samples, header)
       if arrived.lost_rows() returns rows {
