@@ -15,6 +15,13 @@ fn waves(level: Int) -> List<i32> {
   })
 }
 
+test "README.md's example gets the answers that it shows" {
+  samples = List.filled_by(3000, i => i32(i % 24 * 50))
+  packets = swell.encode(samples, swell.Options { packets: 64, spare: 16, record_id: 1 })
+  expect swell.decode(packets[3..]) == :exact(samples)
+  expect plain_estimate(packets[20..]).rms_error.round() == 99.0
+}
+
 test "each extra loss adds a little error, and the error is as reported" (seed: u32) {
   samples = waves(0)
   var rng = random.new(seed), packets = swell.encode(samples, swell.Options { record_id: seed })
