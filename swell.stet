@@ -183,7 +183,7 @@ pub type SmoothDecoded = exact(List<i32>) | estimate(SmoothEstimate)
 // Is like `decode`, but its estimate is the least rough record that agrees with the packets. That's
 // far closer if neighboring readings are alike, and worse if they aren't.
 //
-// It can take 15 to 50 µs and 75 bytes for each value of the padded record, which is a quarter of
+// It can take 10 to 50 µs and 75 bytes for each value of the padded record, which is a quarter of
 // an hour and 1.3 GB for the largest. So a limit matters even more here.
 pub fn decode_smooth(
   packets: [List<u8>],
